@@ -1,0 +1,92 @@
+// Sets of minutes. Records with different intervals are aligned by turning each into such a set,
+// and intersecting them.
+
+// A minute in UTC, counted from the start of 1970. The range holds every year that has a date.
+pub type Minute = Int where -10_000_000_000 <= it <= 10_000_000_000
+
+// The minutes from `start` up to, but not including, `end`.
+pub data Span { start: Minute, end: Minute } where start < end
+
+pub spec fn Span.has(self, minute: Int) -> Bool { @start <= minute < @end }
+
+pub type MinuteSet { pub readonly spans: List<Span> = [] }
+  // The spans are in order and never touch, so each is a whole unbroken run.
+  claim every i in 0..@spans.size {
+    every j in i + 1..@spans.size { @spans[i].end < @spans[j].start }
+  }
+
+pub fn MinuteSet.new() -> MinuteSet {
+  claim result.spans.is_empty()
+
+  MinuteSet {}
+}
+
+pub spec fn MinuteSet.has(self, minute: Int) -> Bool {
+  any span in @spans { span.has(minute) }
+}
+
+// Says whether the minute is no earlier than the span at `position`.
+spec fn MinuteSet.has_reached(self, position: Int, minute: Int) -> Bool {
+  0 <= position < @spans.size and @spans[position].start <= minute
+}
+
+// Adds minutes that come after all of those in the set.
+pub fn MinuteSet.append(edit self, span: Span) {
+  proved require every earlier in @spans { earlier.end <= span.start }
+  claim every minute: Int { @has(minute) == ((old self).has(minute) or span.has(minute)) }
+  claim every each in @spans { each.end <= span.end }
+
+  if edit @spans.last() is some(last) and last.end == span.start {
+    last.end = span.end
+  } else {
+    @spans.push(span)
+  }
+}
+
+pub fn MinuteSet.intersection(self, other: MinuteSet) -> MinuteSet {
+  claim every minute: Int { result.has(minute) == (@has(minute) and other.has(minute)) }
+
+  var both = MinuteSet.new(), i = 0, j = 0
+  while i < @spans.size and j < other.spans.size {
+    // What's found so far is all that comes before the later start of the next two spans.
+    invariant every span in both.spans {
+      (i < @spans.size and span.end <= @spans[i].start)
+        or (j < other.spans.size and span.end <= other.spans[j].start)
+        or i == @spans.size
+        or j == other.spans.size
+    }
+
+    invariant every minute: Int {
+      both.has(minute)
+        == (@has(minute)
+          and other.has(minute)
+          and not (@has_reached(i, minute) and other.has_reached(j, minute)))
+    }
+
+    mine = @spans[i]
+    theirs = other.spans[j]
+    start = max(mine.start, theirs.start)
+    end = min(mine.end, theirs.end)
+    if start < end { both.append(Span { start, end }) }
+    if mine.end <= theirs.end { i += 1 } else { j += 1 }
+  }
+
+  both
+}
+
+// Returns the first minute from `start` on that isn't in the set.
+pub fn MinuteSet.first_absent(self, start: Minute) -> Minute {
+  claim result >= start and not @has(result)
+  claim every minute in start..result { @has(minute) }
+
+  span = @spans.get(@first_span_after(start)) else return start
+  if span.start <= start { span.end } else { start }
+}
+
+// Returns the position of the first span that isn't over by `minute`.
+fn MinuteSet.first_span_after(self, minute: Minute) -> Size {
+  claim result <= @spans.size
+  claim every i, span in @spans { (i < result) == (span.end <= minute) }
+
+  @spans.partition_point(span => span.end <= minute)
+}

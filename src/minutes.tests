@@ -1,0 +1,25 @@
+// Returns the set of the positions at which `flags` is true.
+fn set_of(flags: [Bool]) -> MinuteSet {
+  var set = MinuteSet.new()
+  for minute, is_in in flags {
+    if is_in { set.append(Span { start: minute, end: minute + 1 }) }
+  }
+
+  set
+}
+
+test "spans that touch are joined" {
+  expect set_of([true, true, false, true]).spans
+    == [Span { start: 0, end: 2 }, Span { start: 3, end: 4 }]
+}
+
+test "an intersection has the minutes that are in both sets" (flags: List<(Bool, Bool)>) {
+  first = set_of(flags.map(pair => pair.0))
+  second = set_of(flags.map(pair => pair.1))
+  expect first.intersection(second).spans == set_of(flags.map(pair => pair.0 and pair.1)).spans
+}
+
+test "the first absent minute is the end of the run, or the start if it's outside one" {
+  set = set_of([false, true, true, false, true])
+  expect [-1, 0, 1, 2, 3, 4, 5].map(start => set.first_absent(start)) == [-1, 0, 3, 3, 3, 5, 5]
+}
