@@ -1,0 +1,33 @@
+// The wave and current records together, aligned to the minute.
+import ./minutes { MinuteSet }
+import ./series { Level, Series }
+
+pub data Sea { waves: Series, currents: Series }
+
+// The worst conditions that work can go on in.
+pub data Limits { wave: Level, current: Level }
+
+pub spec fn Sea.is_recorded(self, minute: Int) -> Bool {
+  @waves.is_known(minute) and @currents.is_known(minute)
+}
+
+pub spec fn Sea.is_within(self, limits: Limits, minute: Int) -> Bool {
+  @waves.is_within(limits.wave, minute) and @currents.is_within(limits.current, minute)
+}
+
+pub fn Sea.recorded_minutes(self) -> MinuteSet {
+  claim every minute: Int { result.has(minute) == @is_recorded(minute) }
+
+  @waves.known_minutes().intersection(@currents.known_minutes())
+}
+
+pub fn Sea.workable_minutes(self, limits: Limits) -> MinuteSet {
+  claim every minute: Int { result.has(minute) == @is_within(limits, minute) }
+
+  // Missing data is never taken for calm water.
+  claim every minute: Int {
+    if result.has(minute) { @is_recorded(minute) }
+  }
+
+  @waves.minutes_within(limits.wave).intersection(@currents.minutes_within(limits.current))
+}

@@ -1,0 +1,88 @@
+// One server's record: wave heights or current speeds, at whatever interval they were measured.
+import ./minutes { Minute, MinuteSet, Span }
+
+// A wave height in metres, or a current speed in metres a second.
+pub type Level = F64 where it >= 0.0, "must be 0 or more"
+
+// A level and the minutes that it holds for. The level is none if the instrument gave nothing.
+pub data Reading { span: Span, level: Level? }
+
+pub type Series { readings: List<Reading> = [] }
+  // The readings are in order, and no minute has two.
+  claim every i in 0..@readings.size {
+    every j in i + 1..@readings.size { @readings[i].span.end <= @readings[j].span.start }
+  }
+
+pub data OutOfOrder {}
+
+pub fn Series.new() -> Series { Series {} }
+
+// Says whether this minute has a measured level.
+pub spec fn Series.is_known(self, minute: Int) -> Bool {
+  any reading in @readings { reading.span.has(minute) and reading.level is not none }
+}
+
+// Says whether this minute has a measured level, and it's at or below the limit.
+pub spec fn Series.is_within(self, limit: Level, minute: Int) -> Bool {
+  any reading in @readings {
+    reading.span.has(minute) and reading.level is some(level) and level <= limit
+  }
+}
+
+// Adds the next reading. If it comes early, the one before it is cut short.
+pub fn Series.add(edit self, reading: Reading) {
+  claim fails == any earlier in old @readings { earlier.span.start >= reading.span.start }
+  claim if succeeds {
+    every minute: Int {
+      @is_known(minute)
+        == if minute < reading.span.start {
+          (old self).is_known(minute)
+        } else {
+          reading.span.has(minute) and reading.level is not none
+        }
+    }
+  }
+
+  claim if succeeds {
+    every limit: Level {
+      every minute: Int {
+        @is_within(limit, minute)
+          == if minute < reading.span.start {
+            (old self).is_within(limit, minute)
+          } else {
+            reading.span.has(minute) and reading.level is some(level) and level <= limit
+          }
+      }
+    }
+  }
+
+  if edit @readings.last() is some(last) {
+    if reading.span.start <= last.span.start { fail OutOfOrder {} }
+    last.span.end = min(last.span.end, reading.span.start)
+  }
+
+  @readings.push(reading)
+}
+
+pub fn Series.known_minutes(self) -> MinuteSet {
+  claim every minute: Int { result.has(minute) == @is_known(minute) }
+
+  @minutes_within(F64.infinity())
+}
+
+pub fn Series.minutes_within(self, limit: Level) -> MinuteSet {
+  claim every minute: Int { result.has(minute) == @is_within(limit, minute) }
+
+  var within = MinuteSet.new()
+  for done, reading in @readings {
+    invariant every span in within.spans { done > 0 and span.end <= @readings[done - 1].span.end }
+    invariant every minute: Int {
+      within.has(minute)
+        == (done > 0 and minute < @readings[done - 1].span.end and @is_within(limit, minute))
+    }
+
+    if reading.level is some(level) and level <= limit { within.append(reading.span) }
+  }
+
+  within
+}
