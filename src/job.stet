@@ -1,0 +1,39 @@
+// The job file: a CSV with a row for each task, in the order that they're done.
+import csv
+import ./sea { Limits }
+import ./series { Level }
+
+pub type Length = Int where it >= 1  // in minutes
+
+pub data Task { name: Text, minutes: Length, limits: Limits, can_pause: Bool }
+
+pub data NoTasks {}
+
+NoTasks is Shown {
+  fn text(self) -> LogLine { "the job has no tasks" }
+}
+
+type Name = Text where not it.is_blank(), "can't be blank"
+type Answer = yes | no
+
+data Row is csv.Csv {
+  task: Name,
+  minutes: Length,
+  max_wave_m: Level,
+  max_current_m_s: Level,
+  can_pause: Answer,
+}
+
+pub fn parse(text: Str) -> List<Task> {
+  claim if succeeds { not result.is_empty() }
+
+  rows = csv.decode<Row>(text, ',', csv.RecordOptions { trim_cells: true })
+  if rows.is_empty() { fail NoTasks {} }
+
+  rows.map(row => Task {
+    name: row.task,
+    minutes: row.minutes,
+    limits: Limits { wave: row.max_wave_m, current: row.max_current_m_s },
+    can_pause: row.can_pause is :yes,
+  })
+}

@@ -1,0 +1,41 @@
+const header = "task,minutes,max_wave_m,max_current_m_s,can_pause\n"
+
+fn problem(text: Str) -> Text {
+  _ = parse(text) catch e { return "{e}" }
+  "none"
+}
+
+test "tasks are read in order" {
+  expect parse(header + "\"Clean, then inspect\", 90, 2.5, 0.5, yes\r\nWeld,240,1.5,0.35,no\r\n")
+    == [
+      Task {
+        name: "Clean, then inspect",
+        minutes: 90,
+        limits: Limits { wave: 2.5, current: 0.5 },
+        can_pause: true,
+      },
+      Task {
+        name: "Weld",
+        minutes: 240,
+        limits: Limits { wave: 1.5, current: 0.35 },
+        can_pause: false,
+      },
+    ]
+}
+
+test "a mistake is reported with its line and column" {
+  expect problem(header + "Weld,0,1.5,0.5,no") == "minutes: must be at least 1, on line 2"
+  expect problem(header + "Weld,60,-1,0.5,no") == "max_wave_m: must be 0 or more, on line 2"
+  expect problem(header + "Weld,60,1.5,NaN,no") == "max_current_m_s: must be 0 or more, on line 2"
+  expect problem(header + "Weld,60,1.5,,no")
+    == "max_current_m_s: is empty, but must be a number, on line 2"
+  expect problem(header + "Weld,60,1.5,0.5,maybe")
+    == "can_pause: must be one of the allowed values (yes, no), on line 2"
+  expect problem(header + " ,60,1.5,0.5,no") == "task: can't be blank, on line 2"
+}
+
+test "a job needs tasks, and every column" {
+  expect problem(header) == "the job has no tasks"
+  expect problem("task,minutes,max_wave_m,can_pause\nWeld,60,1.5,no")
+    == "max_current_m_s: there's no column with this name, on line 1"
+}
