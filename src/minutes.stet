@@ -83,10 +83,88 @@ pub fn MinuteSet.first_absent(self, start: Minute) -> Minute {
   if span.start <= start { span.end } else { start }
 }
 
+// Says whether the set has every minute from `start` up to `end`.
+pub spec fn MinuteSet.has_all(self, start: Int, end: Int) -> Bool {
+  every minute in start..end { @has(minute) }
+}
+
+// Counts the set's minutes from `start` up to `end`.
+pub spec fn MinuteSet.count(self, start: Int, end: Int) -> Int {
+  claim 0 <= result <= max(end - start, 0)
+  decreases max(end - start, 0)
+
+  if end <= start { 0 } else { @count(start, end - 1) + Int(@has(end - 1)) }
+}
+
+// Returns where the set's first `length` minutes in a row begin, between `start` and `end`.
+pub fn MinuteSet.first_run(self, start: Minute, end: Minute, length: Int) -> Minute? {
+  proved require length >= 1
+  claim if result is some(first) {
+    start <= first and first + length <= end and @has_all(first, first + length)
+  }
+
+  claim every other in start..=end - length {
+    if @has_all(other, other + length) { result is some(first) and first <= other }
+  }
+
+  for i in @first_span_after(start)..@spans.size {
+    invariant every other in start..=end - length {
+      if @has_all(other, other + length) { i < @spans.size and @spans[i].start <= other }
+    }
+
+    first = max(@spans[i].start, start)
+    if end - first < length { break }
+    if @spans[i].end - first >= length { return first }
+    prove not @has(@spans[i].end)
+  }
+
+  none
+}
+
+// Collects the set's minutes from `start` on, until it has `wanted` of them or reaches `end`.
+// Returns where it stopped, and how many it has.
+pub fn MinuteSet.collect(self, start: Minute, end: Minute, wanted: Int) -> (Minute, Int) {
+  proved require wanted >= 1 and start <= end
+  claim start <= result.0 <= end
+  claim result.1 == @count(start, result.0) and result.1 <= wanted
+  claim if result.1 == wanted { @has(result.0 - 1) } else { result.0 == end }
+
+  var now = start, collected = 0
+  for i in @first_span_after(start)..@spans.size {
+    invariant start <= now <= end and collected == @count(start, now) and collected < wanted
+    invariant now == end or every j, span in @spans { (j < i) == (span.end <= now) }
+
+    first = max(@spans[i].start, now)
+    if first >= end { break }
+    taken = min(min(@spans[i].end, end) - first, wanted - collected)
+    proof count_over_gap(self, start, now, first)
+    proof count_over_run(self, start, first, first + taken)
+    now = first + taken
+    collected += taken
+    if collected == wanted { return (now, collected) }
+  }
+
+  proof count_over_gap(self, start, now, end)
+  (end, collected)
+}
+
 // Returns the position of the first span that isn't over by `minute`.
 fn MinuteSet.first_span_after(self, minute: Minute) -> Size {
   claim result <= @spans.size
   claim every i, span in @spans { (i < result) == (span.end <= minute) }
 
   @spans.partition_point(span => span.end <= minute)
+}
+
+proof fn count_over_gap(set: MinuteSet, start: Int, middle: Int, end: Int) {
+  require start <= middle <= end, every minute in middle..end { not set.has(minute) }
+  claim set.count(start, end) == set.count(start, middle)
+}
+
+proof fn count_over_run(set: MinuteSet, start: Int, middle: Int, end: Int) {
+  require start <= middle <= end, set.has_all(middle, end)
+  claim set.count(start, end) == set.count(start, middle) + end - middle
+  decreases end - middle
+
+  if end > middle { count_over_run(set, start, middle, end - 1) }
 }

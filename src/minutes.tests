@@ -23,3 +23,20 @@ test "the first absent minute is the end of the run, or the start if it's outsid
   set = set_of([false, true, true, false, true])
   expect [-1, 0, 1, 2, 3, 4, 5].map(start => set.first_absent(start)) == [-1, 0, 3, 3, 3, 5, 5]
 }
+
+test "a run has to fit whole, between the start and the end" {
+  set = set_of([true, true, false, true, true, true])
+  expect set.first_run(0, 6, 2) == 0
+  expect set.first_run(1, 6, 2) == 3
+  expect set.first_run(0, 6, 3) == 3
+  expect set.first_run(0, 5, 3) is none
+  expect set.first_run(0, 6, each(4, Int.max_value())) is none
+}
+
+test "collecting skips the gaps, and stops when it has enough or reaches the end" {
+  set = set_of([true, true, false, true, true, true])
+  expect set.collect(0, 9, 2) == (2, 2)
+  expect set.collect(1, 9, 3) == (5, 3)
+  expect set.collect(0, 4, 4) == (4, 3)
+  expect set.collect(0, 9, Int.max_value()) == (9, 5)
+}
