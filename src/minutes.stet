@@ -83,6 +83,14 @@ pub fn MinuteSet.first_absent(self, start: Minute) -> Minute {
   if span.start <= start { span.end } else { start }
 }
 
+pub fn MinuteSet.has_any_from(self, start: Minute) -> Bool {
+  claim result == any minute: Int { minute >= start and @has(minute) }
+
+  last = @spans.last() else return false
+  prove @has(last.end - 1)
+  last.end > start
+}
+
 // Says whether the set has every minute from `start` up to `end`.
 pub spec fn MinuteSet.has_all(self, start: Int, end: Int) -> Bool {
   every minute in start..end { @has(minute) }

@@ -1,0 +1,114 @@
+import ./helpers { series_of, task_of }
+import ./series { Level }
+
+// ## Examples
+
+// Waves come hourly, and the tide is slack for the first 40 minutes of each hour.
+fn plan_for(waves: [Level?]) -> Plan {
+  currents = List<Level?>.filled_by(30, i => if i % 3 == 2 { 0.9 } else { 0.2 })
+  tasks = [
+    task_of("Clean", 50, 2.0, 0.5, can_pause: true),
+    task_of("Weld", 35, 1.0, 0.5, can_pause: false),
+  ]
+  Plan.new(tasks, Sea { waves: series_of(60, waves), currents: series_of(20, currents) })
+}
+
+fn totals(replay: Replay) -> (Ending, Int, Int) { (replay.ending, replay.working, replay.waiting) }
+
+test "each task waits for its own limits" {
+  replay = plan_for([1.5, 1.5, 1.5, 0.5]).replay(0)
+  expect replay.turns == [
+    Turn { ready: 0, end: 70, working: 50, waiting: 20 },
+    Turn { ready: 70, end: 215, working: 35, waiting: 110 },
+  ]
+  expect totals(replay) == (:finished, 85, 130) and replay.duration() == 215
+}
+
+test "missing data stops a replay, even if the job could be done after it" {
+  expect totals(plan_for([1.5, 1.5, none, 0.5]).replay(0)) == (:missing_data, 50, 70)
+}
+
+test "the end of the record stops a replay" {
+  expect totals(plan_for([1.5, 1.5, 1.5, none]).replay(0)) == (:end_of_record, 50, 130)
+}
+
+test "a start outside the record lasts no time" {
+  expect totals(plan_for([0.5]).replay(-1)) == (:missing_data, 0, 0)
+  expect totals(plan_for([0.5]).replay(60)) == (:end_of_record, 0, 0)
+}
+
+test "a job that's done in the record's last minute has finished" {
+  sea = Sea { waves: series_of(60, [0.5]), currents: series_of(60, [0.5]) }
+  plan = Plan.new([task_of("Weld", 60, 1.0, 1.0, can_pause: each(true, false))], sea)
+  expect totals(plan.replay(0)) == (:finished, 60, 0)
+}
+
+// ## A model that goes a minute at a time
+
+// The last step is missing data. Many are calm, so that replays often finish.
+type Step = Int where 0 <= it <= 11
+type Small = Int where 1 <= it <= 6
+data Record { interval: Small, start: Small, steps: [Step; 24] }
+data Work { minutes: Small, wave: Small, current: Small, can_pause: Bool }
+
+fn level_of(step: Step) -> Level? {
+  if step == 11 { none } else { F64(max(step - 4, 0)) }
+}
+
+fn Record.level_at(self, minute: Int) -> Level? {
+  if minute < @start { return none }
+  level_of(try @steps.get((minute - @start) / @interval))
+}
+
+fn model(waves: Record, currents: Record, works: [Work], start: Int) -> (Ending, Int, Int) {
+  var now = start, working = 0, waiting = 0
+  for work in works {
+    var left: Int = work.minutes
+    while left > 0 {
+      if not is_recorded(waves, currents, now) {
+        has_more =
+          List.filled_by(200, i => now + i).any(later => is_recorded(waves, currents, later))
+        return (if has_more { :missing_data } else { :end_of_record }, working, waiting)
+      }
+
+      needed = List.filled_by(if work.can_pause { 1 } else { left }, i => now + i)
+      can_work = needed.all(minute => {
+        waves.level_at(minute) is some(wave)
+          and currents.level_at(minute) is some(current)
+          and wave <= F64(work.wave)
+          and current <= F64(work.current)
+      })
+
+      if can_work {
+        working += 1
+        left -= 1
+      } else {
+        waiting += 1
+      }
+
+      now += 1
+    }
+  }
+
+  (:finished, working, waiting)
+}
+
+fn is_recorded(waves: Record, currents: Record, minute: Int) -> Bool {
+  waves.level_at(minute) is not none and currents.level_at(minute) is not none
+}
+
+test "replays match the model" (waves: Record, currents: Record, works: List<Work>) {
+  sea = Sea {
+    waves: series_of(waves.interval, waves.steps.map(level_of), waves.start),
+    currents: series_of(currents.interval, currents.steps.map(level_of), currents.start),
+  }
+
+  tasks = works.map(work => {
+    task_of("Task", work.minutes, F64(work.wave), F64(work.current), work.can_pause)
+  })
+
+  plan = Plan.new(tasks, sea)
+  for start in 0..60 by 3 {
+    expect totals(plan.replay(start)) == model(waves, currents, works, start)
+  }
+}
