@@ -1,0 +1,80 @@
+// The years that are fetched, and the dates in them that the job is replayed from.
+import time { Date, Day, Month, Year }
+import ./minutes { Minute }
+
+pub data Years { first: Year, last: Year } where first <= last
+
+pub data MonthDay { month: Month, day: Day }
+
+// Both days are included. If `last` is before `first`, the season runs over the new year.
+pub data Season { first: MonthDay, last: MonthDay }
+
+pub const all_year = Season {
+  first: MonthDay { month: 1, day: 1 },
+  last: MonthDay { month: 12, day: 31 },
+}
+
+const leap_year = 2000
+
+pub Years is Shown, FromText {
+  misfit = "must be the first and last year, as in 2015..2024"
+
+  fn text(self) -> Text { "{@first}..{@last}" }
+
+  fn read(text: Str) -> Years? {
+    (before, after) = text.cut_text("..")
+    first = try Year.of(try before.parse_digits(10))
+    last = try Year.of(try (try after).parse_digits(10))
+    if first <= last { Years { first, last } } else { none }
+  }
+}
+
+pub Season is Shown, FromText {
+  misfit = "must be the first and last day, as in 04-01..09-30"
+
+  fn text(self) -> Text { "{@first.text()}..{@last.text()}" }
+
+  fn read(text: Str) -> Season? {
+    (first, last) = text.cut_text("..")
+    Season { first: try MonthDay.read(first), last: try MonthDay.read(try last) }
+  }
+}
+
+fn MonthDay.text(self) -> Text { "{@month.zero_pad(2)}-{@day.zero_pad(2)}" }
+
+fn MonthDay.read(text: Str) -> MonthDay? {
+  date = try Date.parse("{leap_year}-{text}")
+  MonthDay { month: date.month, day: date.day }
+}
+
+fn MonthDay.pair(self) -> (Int, Int) { (@month, @day) }
+
+fn Season.spans_new_year(self) -> Bool { @last.pair() < @first.pair() }
+
+pub fn Season.has(self, date: Date) -> Bool {
+  has_begun = (date.month, date.day) >= @first.pair()
+  is_not_over = (date.month, date.day) <= @last.pair()
+  if @spans_new_year() { has_begun or is_not_over } else { has_begun and is_not_over }
+}
+
+// Names the season that a date belongs to, such as 2019, or 2019/20 for a winter.
+pub fn Season.name_at(self, date: Date) -> Text {
+  if not @spans_new_year() { return "{date.year}" }
+  began = if (date.month, date.day) >= @first.pair() { date.year } else { date.year - 1 }
+  "{began}/{((began + 1) % 100).zero_pad(2)}"
+}
+
+pub fn starting_dates(years: Years, season: Season) -> List<Date> {
+  claim every date: Date {
+    result.has(date) == (years.first <= date.year <= years.last and season.has(date))
+  }
+
+  claim every i in 1..result.size { result[i - 1].day_number() < result[i].day_number() }
+
+  first = Date { year: years.first, month: 1, day: 1 }
+  last = Date { year: years.last, month: 12, day: 31 }
+  first.through(last).filter(date => season.has(date))
+}
+
+// Returns the minute at which a date begins, in UTC.
+pub fn midnight(date: Date) -> Minute { date.day_number() * 24 * 60 }
