@@ -4,6 +4,14 @@
 // A minute in UTC, counted from the start of 1970. The range holds every year that has a date.
 pub type Minute = Int where -10_000_000_000 <= it <= 10_000_000_000
 
+const micros_per_minute = 60_000_000
+
+// Returns the minute that begins at this moment, if one does.
+pub fn at(moment: Moment) -> Minute? {
+  if moment.micros() % micros_per_minute != 0 { return none }
+  moment.micros() / micros_per_minute
+}
+
 // The minutes from `start` up to, but not including, `end`.
 pub data Span { start: Minute, end: Minute } where start < end
 

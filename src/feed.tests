@@ -1,0 +1,52 @@
+import ./helpers { spans }
+
+fn page_of(interval: Int, entries: [(Str, Str)], unit: Str = "m") -> Text {
+  readings = entries.map(((at, value)) => "\{\"time\":\"{at}\",\"value\":{value}}").join(",")
+  "\{\"unit\":\"{unit}\",\"interval_minutes\":{interval},\"readings\":[{readings}]}"
+}
+
+// Fetches the waves from a server that has these pages, the first of which is for 1969.
+fn fetch_pages(pages: [Text]) -> Series {
+  var http = web.FakeHttp { replies: pages.map(page => web.reply(200, page)) }
+  with Http = edit http {
+    fetch(:waves, "https://waves.example/buoy", Years { first: 1969, last: 1968 + pages.size })
+  }
+}
+
+fn problem(page: Text) -> Text {
+  _ = fetch_pages([page]) catch e { return "{e.reason}" }
+  "none"
+}
+
+test "years are joined, though their intervals differ" {
+  record = fetch_pages([
+    page_of(180, [("1969-12-31T20:00:00Z", "null"), ("1969-12-31T23:00:00Z", "1.0")]),
+    page_of(30, [("1970-01-01T01:30:00+01:00", "3"), ("1970-01-01T02:00:00Z", "0.5")]),
+    page_of(30, []),
+  ])
+  expect record.known_minutes().spans == spans([(-60, 60), (120, 150)])
+  expect record.minutes_within(1.0).spans == spans([(-60, 30), (120, 150)])
+}
+
+test "a page that makes no sense is refused" {
+  noon = "1969-06-01T12:00:00Z"
+  expect problem(page_of(60, [(noon, "1")], unit: "cm")) == "the unit is cm, but must be m"
+  expect problem(page_of(60, [(noon, "1"), (noon, "2")]))
+    == "the reading at 1969-06-01T12:00:00.000Z isn't later than the one before it"
+  expect problem(page_of(60, [("1970-01-01T00:00:00Z", "1")]))
+    == "the reading at 1970-01-01T00:00:00.000Z is in another year"
+  expect problem(page_of(60, [("1969-06-01T12:00:30Z", "1")]))
+    == "the reading at 1969-06-01T12:00:30.000Z isn't on a whole minute"
+  expect problem(page_of(60, [(noon, "1")]).replace("value", "height"))
+    == "the reading at 1969-06-01T12:00:00.000Z has no value, not even null"
+}
+
+test "a marker such as -999 isn't taken for a calm sea" {
+  expect problem(page_of(60, [("1969-06-01T12:00:00Z", "-999")])).contains("must be 0 or more")
+}
+
+test "a page that's cut off, or has no interval, is refused" {
+  whole = page_of(60, [("1969-06-01T12:00:00Z", "1")])
+  expect fetch_pages([whole[..each(0..whole.size)]]) fails FetchFailed { year: 1969, .. }
+  expect fetch_pages([page_of(0, [])]) fails FetchFailed { year: 1969, .. }
+}
