@@ -1,7 +1,10 @@
+import time { Date }
 import ./job { Length, Task }
 import ./minutes { Span }
-import ./sea { Limits }
+import ./replay { Plan }
+import ./sea { Limits, Sea }
 import ./series { Level, Reading, Series }
+import ./trials { Trial }
 
 // Returns a record that begins at minute `start`, and has a reading every `interval` minutes.
 pub fn series_of(interval: Int, levels: [Level?], start: Int = 0) -> Series {
@@ -22,4 +25,20 @@ pub fn spans(bounds: [(Int, Int)]) -> List<Span> {
 
 pub fn task_of(name: Str, minutes: Length, wave: Level, current: Level, can_pause: Bool) -> Task {
   Task { name, minutes, limits: Limits { wave, current }, can_pause }
+}
+
+// A job and its replays from the first six days of 1970. The first two days are too rough to weld,
+// the fourth has no wave data, and the record ends with the fifth.
+pub fn six_days() -> (List<Task>, List<Trial>) {
+  tasks: List<Task> = [
+    task_of("Clean", 60, 3.0, 1.0, can_pause: true),
+    task_of("Weld", 120, 1.0, 1.0, can_pause: false),
+  ]
+  sea = Sea {
+    waves: series_of(1440, [2.0, 2.0, 0.5, none, 0.5]),
+    currents: series_of(5 * 1440, [0.5]),
+  }
+
+  dates = Date { year: 1970, month: 1, day: 1 }.through(Date { year: 1970, month: 1, day: 6 })
+  (tasks, trials.run(Plan.new(tasks, sea), dates))
 }
