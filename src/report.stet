@@ -1,0 +1,118 @@
+// The report that a person reads.
+import printf
+import unicode { format_table }
+import ./calendar { Season }
+import ./job { Task }
+import ./trials { Percent, Trial }
+
+const typical: Percent = 50
+const bad_year: Percent = 90
+const minutes_per_day = 24 * 60
+
+pub fn summary(tasks: [Task], season: Season, all: [Trial]) -> Text {
+  finished = all.filter(trial => trial.is_finished())
+  dates = all.size.with_noun("starting date", "starting dates")
+  var sections: List<Text> = ["Replayed the job from {dates}, and {finished.size} finished.\n"]
+  if not finished.is_empty() {
+    sections.append([durations(finished), waiting(tasks, finished), seasons(season, all)])
+  }
+
+  if finished.size < all.size { sections.push(unfinished(tasks, all)) }
+
+  sections.join("\n")
+}
+
+fn durations(finished: [Trial]) -> Text {
+  worst = finished.max_by(trial => trial.replay.duration()) else panic("some replay finished")
+  rows: List<List<Text>> = [
+    ["Finished replays", "Duration", "Vessel days"],
+    duration_row("No waiting", worst.replay.working),
+    duration_row("Typical (P{typical})", duration_at(finished, typical)),
+    duration_row("Bad year (P{bad_year})", duration_at(finished, bad_year)),
+    duration_row("Worst (from {worst.date})", worst.replay.duration()),
+  ]
+  format_table(rows, [:left, :right, :right])
+}
+
+fn duration_at(finished: [Trial], percent: Percent) -> Int {
+  trials.duration_at(finished, percent) else panic("some replay finished")
+}
+
+fn duration_row(label: Str, minutes: Int) -> List<Text> {
+  [label, days_and_time(minutes), "{vessel_days(minutes)}"]
+}
+
+// A day that's begun is paid for.
+fn vessel_days(minutes: Int) -> Int {
+  claim (result - 1) * minutes_per_day < minutes <= result * minutes_per_day
+
+  minutes.ceil_div(minutes_per_day)
+}
+
+fn waiting(tasks: [Task], finished: [Trial]) -> Text {
+  total = finished.sum(trial => trial.replay.waiting)
+  if total == 0 { return "No finished replay had to wait.\n" }
+
+  var rows: List<List<Text>> = [["Waiting for task", "Mean wait", "Share"]]
+  for wait in trials.waits_by_task(finished, tasks.size) {
+    rows.push([
+      task_label(tasks, wait.position),
+      days_and_time(rounded(wait.minutes, finished.size)),
+      "{rounded(100 * wait.minutes, total)}%",
+    ])
+  }
+
+  format_table(rows, [:left, :right, :right])
+}
+
+fn seasons(season: Season, all: [Trial]) -> Text {
+  var rows: List<List<Text>> = [["Season", "Finished", "Unfinished", "Typical", "Worst"]]
+  for name, group in all.group_by(trial => season.name_at(trial.date)) {
+    finished = group.count(trial => trial.is_finished())
+    rows.push([
+      name,
+      "{finished}",
+      "{group.size - finished}",
+      trials.duration_at(group, typical).map(days_and_time) else "-",
+      trials.duration_at(group, 100).map(days_and_time) else "-",
+    ])
+  }
+
+  format_table(rows, [:left, :right, :right, :right, :right])
+}
+
+// Long replays are the likeliest to be cut off, so this says what leaving them out may hide.
+fn unfinished(tasks: [Task], all: [Trial]) -> Text {
+  stopped = all.filter(trial => not trial.is_finished())
+  at_gap = stopped.count(trial => trial.replay.ending is :missing_data)
+  at_end = stopped.count(trial => trial.replay.ending is :end_of_record)
+  var text = "Unfinished replays, which no duration includes\n"
+  text.add("  {at_gap} ran into missing data.\n")
+  text.add("  {at_end} ran into the end of the record.\n")
+
+  if trials.waits_by_task(stopped, tasks.size).first() is some(wait) and wait.minutes > 0 {
+    text.add("  They waited longest for task {task_label(tasks, wait.position)}.\n")
+  }
+
+  if trials.duration_at(all, bad_year) is some(limit) {
+    longer = stopped.count(trial => trial.replay.duration() >= limit)
+    if longer > 0 {
+      text.add("  {longer} had already overrun the bad year, so it may be too low.\n")
+    }
+  }
+
+  text
+}
+
+// Tasks are numbered, since two may have the same name.
+fn task_label(tasks: [Task], position: Size) -> Text {
+  "{position + 1}: {printf.replace_control_chars(tasks[position].name)}"
+}
+
+// Divides to the nearest whole number.
+fn rounded(amount: Int, divisor: Int) -> Int { (amount + divisor / 2) / divisor }
+
+fn days_and_time(minutes: Int) -> Text {
+  hours = minutes % minutes_per_day / 60
+  "{minutes / minutes_per_day}d {hours.zero_pad(2)}h {(minutes % 60).zero_pad(2)}m"
+}

@@ -1,0 +1,69 @@
+import time { Date }
+import ./helpers { series_of, six_days, task_of }
+import ./replay { Plan }
+import ./sea { Sea }
+import ./series { Level }
+
+// Reports on an hour's weld that starts on each day from 1970-01-01. There's a wave height for
+// each.
+fn weld_report(waves: [Level?], name: Str = "Weld") -> Text {
+  tasks = [task_of(name, 60, 1.0, 1.0, can_pause: false)]
+  sea = Sea { waves: series_of(1440, waves), currents: series_of(waves.size * 1440, [0.5]) }
+  dates = List.filled_by(waves.size, day => Date.from_day_number(day))
+  summary(tasks, calendar.all_year, trials.run(Plan.new(tasks, sea), dates))
+}
+
+test "the whole report" {
+  (tasks, all) = six_days()
+  expect summary(tasks, calendar.all_year, all) == """
+    Replayed the job from 6 starting dates, and 4 finished.
+
+    Finished replays           Duration  Vessel days
+    No waiting               0d 03h 00m            1
+    Typical (P50)            0d 03h 00m            1
+    Bad year (P90)           2d 02h 00m            3
+    Worst (from 1970-01-01)  2d 02h 00m            3
+
+    Waiting for task   Mean wait  Share
+    2: Weld           0d 17h 30m   100%
+    1: Clean          0d 00h 00m     0%
+
+    Season  Finished  Unfinished     Typical       Worst
+    1970           4           2  0d 03h 00m  2d 02h 00m
+
+    Unfinished replays, which no duration includes
+      1 ran into missing data.
+      1 ran into the end of the record.
+
+    """
+}
+
+test "if nothing finishes, there are no durations, and the task at fault is named" {
+  expect weld_report([2.0, 2.0]) == """
+    Replayed the job from 2 starting dates, and 0 finished.
+
+    Unfinished replays, which no duration includes
+      0 ran into missing data.
+      2 ran into the end of the record.
+      They waited longest for task 1: Weld.
+
+    """
+}
+
+test "a storm that ends in missing data brings a warning" {
+  expect weld_report([2.0, 2.0, none, 0.5])
+    .ends_with("  2 had already overrun the bad year, so it may be too low.\n")
+}
+
+test "a calm record has no waiting and nothing unfinished" {
+  text = weld_report([0.5])
+  expect text.contains("No finished replay had to wait.") and not text.contains("ran into")
+}
+
+test "a task's name can't control the terminal" {
+  expect not weld_report([2.0, each(0.5, 2.0)], name: "\u{1b}[2J").contains("\u{1b}")
+}
+
+expect [1, 1440, 1441].map(vessel_days) == [1, 1, 2]
+expect days_and_time(11 * 1440 + 23 * 60 + 59) == "11d 23h 59m"
+expect [4, 5, 14].map(amount => rounded(amount, 10)) == [0, 1, 1]
