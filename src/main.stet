@@ -1,4 +1,4 @@
-// days-lost JOB --years 2015..2024 [--season 04-01..09-30]
+// days-lost JOB --years 2015..2024 [--season 04-01..09-30] [--csv FILE]
 //
 // Fetches wave and current records from WAVES_URL and CURRENTS_URL, replays the job from each date
 // of the season, and prints a report.
@@ -8,6 +8,7 @@ import settings
 import system
 import tasks
 import ./calendar { Season, Years }
+import ./export
 import ./feed
 import ./job { Task }
 import ./replay { Plan }
@@ -20,6 +21,7 @@ data Options {
   job_file: cli.File,                  // a CSV file with a row for each task
   years: Years,                        // the years to fetch, as in 2015..2024
   season: Season = calendar.all_year,  // the dates to start from, as in 04-01..09-30
+  csv: cli.File?,                      // where to save a row for each starting date
 }
 
 Options is cli.Cli {
@@ -39,6 +41,16 @@ fn read_job(file: cli.File) -> List<Task> {
   text = io.read_text(file.path()) catch e { fail Failure { problem: :bad_input, message: "{e}" } }
   job.parse(text) catch e {
     fail Failure { problem: :bad_input, message: "{file}: {system.unquoted_line("{e}")}" }
+  }
+}
+
+fn check_destination(file: cli.File, job_file: cli.File) {
+  is_job_file = io.is_same_file(file.path(), job_file.path()) catch e {
+    fail Failure { problem: :bad_input, message: "{e}" }
+  }
+
+  if is_job_file {
+    fail Failure { problem: :bad_input, message: "--csv would overwrite the job" }
   }
 }
 
@@ -66,12 +78,20 @@ fn fetch_sea(years: Years) -> Sea {
 
 fn run(options: Options) {
   job_tasks = read_job(options.job_file)
+  if options.csv is some(file) { check_destination(file, options.job_file) }
+
   dates = calendar.starting_dates(options.years, options.season)
   if dates.is_empty() {
     fail Failure { problem: :bad_input, message: "those years have no date in that season" }
   }
 
   all = trials.run(Plan.new(job_tasks, fetch_sea(options.years)), dates)
+  if options.csv is some(file) {
+    io.save(file.path(), export.to_csv(all, job_tasks.size)) catch e {
+      fail Failure { problem: :output_lost, message: "can't save the replays: {e}" }
+    }
+  }
+
   io.write_stdout(report.summary(job_tasks, options.season, all)) catch e {
     fail Failure { problem: :output_lost, message: "the report is incomplete: {e}" }
   }

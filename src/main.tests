@@ -2,8 +2,8 @@
 import json
 import time { Date }
 import server/scenarios {
-  Behavior, CommandResult, FakeResponse, PeerRequest, Peers, peer_address, run_command, set_peer,
-  set_peer_behavior,
+  Behavior, CommandResult, FakeResponse, PeerRequest, Peers, peer_address, read_file, run_command,
+  set_peer, set_peer_behavior,
 }
 
 with scenarios
@@ -101,6 +101,30 @@ const june_report = """
 test "it reports on a season" {
   with_servers(() => {
     expect run_command(june) == CommandResult { stdout: june_report }
+  })
+}
+
+test "--csv saves a row for each starting date" {
+  with_servers(() => {
+    expect run_command("{june} --csv out.csv") == CommandResult { stdout: june_report }
+    expect read_file("out.csv") == """
+      start_date,outcome,duration_minutes,working_minutes,waiting_minutes,task_1_waiting_minutes,task_2_waiting_minutes
+      2020-06-01,finished,810,270,540,240,300
+      2020-06-02,finished,810,270,540,240,300
+      2020-06-03,missing_data,0,0,0,0,
+      2021-06-01,finished,810,270,540,240,300
+      2021-06-02,finished,2250,270,1980,1680,300
+      2021-06-03,finished,810,270,540,240,300
+
+      """
+  })
+}
+
+test "--csv doesn't overwrite the job, and says if it can't save" {
+  with_servers(() => {
+    expect run_command("{june} --csv ./job.csv")
+      == CommandResult { exit_code: 2, stderr: "days-lost: --csv would overwrite the job\n" }
+    expect run_command("{june} --csv absent/out.csv").exit_code == 4
   })
 }
 
