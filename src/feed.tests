@@ -28,6 +28,18 @@ test "years are joined, though their intervals differ" {
   expect record.minutes_within(1.0).spans == spans([(-60, 30), (120, 150)])
 }
 
+test "a call is tried four times" {
+  page = web.reply(200, page_of(60, []))
+  years = Years { first: 2020, last: 2020 }
+  with Http = web.FakeHttp { replies: [web.reply(500), web.reply(503), web.reply(429), page] } {
+    expect fetch(:waves, "https://waves.example", years).known_minutes().spans.is_empty()
+  }
+
+  with Http = web.FakeHttp { replies: List.filled(4, web.reply(503)) + [page] } {
+    expect fetch(:waves, "https://waves.example", years) fails FetchFailed { year: 2020, .. }
+  }
+}
+
 test "a page that makes no sense is refused" {
   noon = "1969-06-01T12:00:00Z"
   expect problem(page_of(60, [(noon, "1")], unit: "cm")) == "the unit is cm, but must be m"
