@@ -160,7 +160,7 @@ pub fn MinuteSet.collect(self, start: Minute, end: Minute, wanted: Int) -> (Minu
     if collected == wanted { return (now, collected) }
   }
 
-  proof count_over_gap(self, start, now, end)
+  proof count_over_gap(self, start, now, end)  // The set has nothing more before `end`.
   (end, collected)
 }
 

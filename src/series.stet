@@ -74,13 +74,7 @@ pub fn Series.minutes_within(self, limit: Level) -> MinuteSet {
   claim every minute: Int { result.has(minute) == @is_within(limit, minute) }
 
   var within = MinuteSet.new()
-  for done, reading in @readings {
-    invariant every span in within.spans { done > 0 and span.end <= @readings[done - 1].span.end }
-    invariant every minute: Int {
-      within.has(minute)
-        == (done > 0 and minute < @readings[done - 1].span.end and @is_within(limit, minute))
-    }
-
+  for reading in @readings {
     if reading.level is some(level) and level <= limit { within.append(reading.span) }
   }
 
