@@ -4,8 +4,9 @@ import ./minutes { Minute, MinuteSet }
 import ./sea { Sea }
 import ./stage { Stage, Turn }
 
-// A job and the sea that it's replayed in, with the work that all of its replays share.
-pub type Plan { pub readonly stages: List<Stage>, pub readonly recorded: MinuteSet, sea: Sea }
+// A job and its sea, with the work that all replays share. `sea` is kept for the claims to refer
+// to.
+pub type Plan { pub readonly stages: List<Stage>, recorded: MinuteSet, sea: Sea }
   claim every minute: Int { @recorded.has(minute) == @sea.is_recorded(minute) }
   claim every each in @stages {
     every minute: Int {
