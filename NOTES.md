@@ -17,3 +17,21 @@
    of the record, is reported separately and stays out of the typical and bad-year durations.
 5. Every date of the season is replayed exactly once.
 6. A server that fails or sends nonsense stops the run. It never turns into a report.
+
+## Other rules
+- A replay starts at 00:00 UTC, and work goes on round the clock. Pausing and resuming take no time.
+- A level that equals a limit is within it.
+- A wait is charged to the task that's next or under way. That includes calm minutes that are too
+  few for a task that can't pause.
+- A replay stops at the first minute that either record lacks, however short the gap, and even if
+  the other record shows that it would have been waiting. One that starts in a gap, or before the
+  record begins, has run into missing data after 0 minutes.
+- The season limits only the starting dates. A replay may run past its last day, but nothing is
+  fetched beyond `--years`.
+- A season that runs over the new year takes all of its dates in those years, so its first and last
+  winters are partial.
+- Tasks are ranked by their waiting in finished replays, and ties keep the job's order.
+- The report warns if any unfinished replay had already lasted as long as the bad year.
+- Each page is tried up to four times, for two minutes each, and may be up to 135 MB, which is 256
+  bytes for each minute of a year. Redirects aren't followed.
+- `--csv` replaces its file, unless that's the job file.

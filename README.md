@@ -1,4 +1,88 @@
 # Days Lost to the Sea
 
 Replays an underwater repair through years of wave and current records, to show how long the job
-would have taken from each possible starting date. SPEC.md has the brief.
+would have taken from each possible starting date. It reports typical and bad-year durations, and
+the tasks that cause most waiting.
+
+## Try it
+The demo's servers make their records up, and stop after ten minutes.
+
+    stet build
+    python3 demo/servers.py & sleep 1
+    export WAVES_URL=http://127.0.0.1:8701 CURRENTS_URL=http://127.0.0.1:8702
+    tmp/main demo/job.csv --years 2020..2024 --season 04-01..09-30 --csv tmp/replays.csv
+
+The report begins like this, and goes on to each season and the replays that didn't finish.
+
+    Replayed the job from 915 starting dates, and 912 finished.
+
+    Finished replays            Duration  Vessel days
+    No waiting                1d 14h 00m            2
+    Typical (P50)             4d 11h 00m            5
+    Bad year (P90)            9d 18h 00m           10
+    Worst (from 2021-09-08)  24d 14h 00m           25
+
+    Waiting for task                 Mean wait  Share
+    3: Lower and seal the habitat   1d 14h 36m    44%
+    2: Clean and inspect the brace  0d 19h 43m    22%
+
+Half of the finished replays kept within P50, and nine in ten within P90. Vessel days are rounded
+up. A replay that runs into missing data or the end of the record is in none of these figures. Long
+replays are the likeliest to be cut off, so if many are, the figures are too hopeful.
+
+`--season` is the whole year if it's left out, and may run over the new year, as in `11-01..02-29`.
+`--csv` saves a row for each starting date, with its outcome and its working and waiting minutes.
+
+| Exit code | Meaning |
+|-|-|
+| 0 | The report was printed |
+| 1 | It was printed, but no replay finished |
+| 2 | An option, an address or the job file is wrong |
+| 3 | A server failed, or sent a page that makes no sense |
+| 4 | The output couldn't be written |
+
+## The job
+A CSV file has a row for each task, in order. Limits are in metres and metres a second.
+
+    task,minutes,max_wave_m,max_current_m_s,can_pause
+    Clean and inspect the brace,600,2.0,0.5,yes
+    Weld,540,1.75,1.0,no
+
+## The servers
+`WAVES_URL` and `CURRENTS_URL` each name one site's record. The command gets `URL/2020.json` and so
+on for each year, so a folder of static files will do.
+
+    {"unit": "m", "interval_minutes": 180, "readings": [
+      {"time": "2020-01-01T00:00:00Z", "value": 1.42},
+      {"time": "2020-01-01T03:00:00Z", "value": null}
+    ]}
+
+- The unit is `m` for significant wave height, and `m/s` for current speed. No value is negative.
+- Times are on whole minutes, in order, and in the page's year by UTC.
+- A reading holds for `interval_minutes`, or until the next one if that comes sooner. The interval
+  may differ between the servers, and between years.
+- Missing data is a null, or a reading that's left out. A marker such as 9999 would count as a storm.
+  A year with no data has an empty list, since a 404 is an error.
+
+Thirty years of currents at one a minute, from a local server, took about 4 s and 470 MB for the
+demo's job, and 10 s and 1.9 GB for a job of 100 tasks.
+
+## What's proved
+For any readings, job and starting minute:
+- A minute is workable exactly when the wave and current readings that cover it are both within the
+  task's limits. Missing data is never workable.
+- A task that can't pause is done whole, in the first window that's entirely within its limits, or
+  isn't started. One that can pause works in every workable minute and no other, until it's done.
+  Each task is ready the minute that the one before it is done.
+- Working and waiting minutes add up exactly to each replay's duration, finished or not.
+- A replay never crosses a minute that either record lacks, and nothing else leaves it unfinished.
+  It's put down to the end of the record only if no later minute is in both records.
+- A percentile is the shortest duration that so many of the finished replays kept within.
+  Unfinished replays don't count.
+- Each date that the season accepts, in the chosen years, is replayed once, from its midnight.
+
+## What's only tested
+Reading the job and the options, which dates a season accepts, fetching and checking the pages,
+ranking the tasks, and writing the report and the CSV. The tests include failing servers, and
+compare 30 years of replays with a separate model. The only servers that have been tried are the
+demo's, static files and fakes. The sums of minutes are checked for overflow at run time.
