@@ -83,6 +83,7 @@ For any readings, job and starting minute:
 
 ## What's only tested
 Reading the job and the options, which dates a season accepts, fetching and checking the pages,
-ranking the tasks, and writing the report and the CSV. The tests include failing servers, and
-compare 30 years of replays with a separate model. The only servers that have been tried are the
-demo's, static files and fakes. The sums of minutes are checked for overflow at run time.
+ranking the tasks, writing the report and the CSV, and the command that joins the proved parts. The
+tests include failing servers, and compare 30 years of replays with a separate model. The only
+servers that have been tried are the demo's, static files and fakes. The sums of minutes are checked
+for overflow at run time.
