@@ -1,11 +1,15 @@
 #!/usr/bin/env python3
 # Runs the built program, $PROGRAM, against the demo's servers over real sockets, and compares every
-# replay with a model that has one byte for each minute.
+# replay, and every figure in the report, with a model that has one byte for each minute.
+import collections
 import csv
 import datetime
+import fractions
+import itertools
 import math
 import os
 import pathlib
+import re
 import subprocess
 import sys
 
@@ -15,6 +19,8 @@ sys.dont_write_bytecode = True
 import servers
 
 TASKS = list(csv.DictReader((DEMO / "job.csv").read_text().splitlines()))
+
+Replay = collections.namedtuple("Replay", "date outcome duration working waits")
 
 
 def flags(values, interval, limit):
@@ -45,12 +51,78 @@ def model(start, recorded, workable):
     return "finished", working, waits
 
 
-def check(years, wave_interval, current_interval):
+def season_name(date, season):
+    """Returns the name of the season that the date is in, or None if it's in none."""
+    first, last = season.split("..")
+    for year in [date.year, date.year - 1]:
+        last_year = year if first <= last else year + 1
+        if f"{year}-{first}" <= str(date) <= f"{last_year}-{last}":
+            return str(year) if year == last_year else f"{year}/{str(last_year)[-2:]}"
+
+
+def percentile(replays, percent):
+    durations = sorted(replay.duration for replay in replays)
+    return durations[math.ceil(fractions.Fraction(len(durations) * percent, 100)) - 1]
+
+
+def nearest(amount, divisor):
+    return math.floor(fractions.Fraction(amount, divisor) + fractions.Fraction(1, 2))
+
+
+def clock(minutes):
+    return f"{minutes // 1440}d {minutes // 60 % 24:02}h {minutes % 60:02}m"
+
+
+def ranking(replays):
+    """Returns each task's label and total wait, longest first. Ties keep the job's order."""
+    totals = [sum(sum(replay.waits[i : i + 1]) for replay in replays) for i in range(len(TASKS))]
+    labels = [f"{number}: {task['task']}" for number, task in enumerate(TASKS, 1)]
+    return sorted(zip(labels, totals), key=lambda pair: -pair[1])
+
+
+def model_report(replays, season):
+    """Yields the report's lines, with a bar between a table's cells."""
+    finished = [replay for replay in replays if replay.outcome == "finished"]
+    stopped = [replay for replay in replays if replay.outcome != "finished"]
+    yield f"Replayed the job from {len(replays):,} starting dates, and {len(finished)} finished."
+
+    worst = percentile(finished, 100)
+    yield "Finished replays|Duration|Vessel days"
+    for label, minutes in [
+        ("No waiting", sum(int(task["minutes"]) for task in TASKS)),
+        ("Typical (P50)", percentile(finished, 50)),
+        ("Bad year (P90)", percentile(finished, 90)),
+        (f"Worst (from {min(replay.date for replay in finished if replay.duration == worst)})", worst),
+    ]:
+        yield f"{label}|{clock(minutes)}|{math.ceil(minutes / 1440)}"
+
+    all_waiting = sum(replay.duration - replay.working for replay in finished)
+    yield "Waiting for task|Mean wait|Share"
+    for label, minutes in ranking(finished):
+        yield f"{label}|{clock(nearest(minutes, len(finished)))}|{nearest(100 * minutes, all_waiting)}%"
+
+    yield "Season|Finished|Unfinished|Typical|Worst"
+    for name, group in itertools.groupby(replays, lambda replay: season_name(replay.date, season)):
+        group = list(group)
+        done = [replay for replay in group if replay.outcome == "finished"]
+        yield f"{name}|{len(done)}|{len(group) - len(done)}|{clock(percentile(done, 50))}|{clock(percentile(done, 100))}"
+
+    outcomes = collections.Counter(replay.outcome for replay in stopped)
+    overran = sum(replay.duration >= percentile(finished, 90) for replay in stopped)
+    yield "Unfinished replays, which no duration includes"
+    yield f"{outcomes['missing_data']} ran into missing data."
+    yield f"{outcomes['end_of_record']} ran into the end of the record."
+    yield f"They waited longest for task {ranking(stopped)[0][0]}."
+    if overran:
+        yield f"{overran} had already overrun the bad year, so it may be too low."
+
+
+def check(years, wave_interval, current_interval, season="01-01..12-31"):
     urls = {
         "WAVES_URL": servers.serve(0, "m", wave_interval, servers.waves),
         "CURRENTS_URL": servers.serve(0, "m/s", current_interval, servers.currents),
     }
-    command = [os.environ["PROGRAM"], DEMO / "job.csv", "--years", f"{years[0]}..{years[-1]}", "--csv", "out.csv"]
+    command = [os.environ["PROGRAM"], DEMO / "job.csv", "--years", f"{years[0]}..{years[-1]}", "--season", season, "--csv", "out.csv"]
     report = subprocess.run(command, env={**os.environ, **urls}, check=True, stdout=subprocess.PIPE, text=True).stdout
 
     waves = [value for year in years for _, value in servers.waves(year, wave_interval)]
@@ -62,24 +134,24 @@ def check(years, wave_interval, current_interval):
     recorded = within(math.inf, math.inf)
     workable = [within(float(task["max_wave_m"]), float(task["max_current_m_s"])) for task in TASKS]
 
-    rows = list(csv.reader(pathlib.Path("out.csv").read_text().splitlines()))[1:]
-    assert len(rows) == len(recorded) // 1440
-    durations = []
-    for day, row in enumerate(rows):
-        outcome, working, waits = model(day * 1440, recorded, workable)
+    replays = []
+    for day in range(len(recorded) // 1440):
         date = datetime.date(years[0], 1, 1) + datetime.timedelta(days=day)
-        expected = [date, outcome, working + sum(waits), working, sum(waits), *waits]
-        assert row == [str(cell) for cell in expected] + [""] * (len(TASKS) - len(waits)), (row, expected)
-        if outcome == "finished":
-            durations.append(working + sum(waits))
+        if season_name(date, season):
+            outcome, working, waits = model(day * 1440, recorded, workable)
+            replays.append(Replay(date, outcome, working + sum(waits), working, waits))
 
-    assert {row[1] for row in rows} == {"finished", "missing_data", "end_of_record"}
-    for label, percent in [("Typical", 50), ("Bad year", 90), ("Worst", 100)]:
-        minutes = sorted(durations)[math.ceil(len(durations) * percent / 100) - 1]
-        line = next(line for line in report.splitlines() if line.startswith(label))
-        days, hours = minutes // 1440, minutes // 60 % 24
-        assert line.split()[-4:] == [f"{days}d", f"{hours:02}h", f"{minutes % 60:02}m", str(math.ceil(minutes / 1440))], line
+    assert {replay.outcome for replay in replays} == {"finished", "missing_data", "end_of_record"}
+    rows = list(csv.reader(pathlib.Path("out.csv").read_text().splitlines()))[1:]
+    for row, replay in itertools.zip_longest(rows, replays):
+        expected = [replay.date, replay.outcome, replay.duration, replay.working, sum(replay.waits), *replay.waits]
+        assert row == [str(cell) for cell in expected] + [""] * (len(TASKS) - len(replay.waits)), (row, expected)
+
+    lines = [re.sub("  +", "|", line.strip()) for line in report.splitlines() if line]
+    for line, expected in itertools.zip_longest(lines, model_report(replays, season)):
+        assert line == expected, (line, expected)
 
 
 check(range(1995, 2025), wave_interval=180, current_interval=20)
 check(range(2024, 2025), wave_interval=45, current_interval=1)  # This is the largest page.
+check(range(1998, 2002), wave_interval=60, current_interval=30, season="11-01..02-29")
