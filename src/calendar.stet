@@ -51,7 +51,16 @@ fn MonthDay.pair(self) -> (Int, Int) { (@month, @day) }
 
 fn Season.spans_new_year(self) -> Bool { @last.pair() < @first.pair() }
 
+// Counts the days forward from this one to another, around a calendar whose months all have 31.
+pub spec fn MonthDay.days_until(self, month: Int, day: Int) -> Int {
+  ((month - @month) * 31 + day - @day).floor_mod(12 * 31)
+}
+
 pub fn Season.has(self, date: Date) -> Bool {
+  // Going forward from the season's first day, the date comes no later than its last day does.
+  claim result
+    == (@first.days_until(date.month, date.day) <= @first.days_until(@last.month, @last.day))
+
   has_begun = (date.month, date.day) >= @first.pair()
   is_not_over = (date.month, date.day) <= @last.pair()
   if @spans_new_year() { has_begun or is_not_over } else { has_begun and is_not_over }
@@ -60,8 +69,16 @@ pub fn Season.has(self, date: Date) -> Bool {
 // Names the season that a date belongs to, such as 2019, or 2019/20 for a winter.
 pub fn Season.name_at(self, date: Date) -> Text {
   if not @spans_new_year() { return "{date.year}" }
-  began = if (date.month, date.day) >= @first.pair() { date.year } else { date.year - 1 }
+  began = @year_begun(date)
   "{began}/{((began + 1) % 100).zero_pad(2)}"
+}
+
+fn Season.year_begun(self, date: Date) -> Int {
+  // It's the last time that the season's first day came round, up to and including the date.
+  claim (result, @first.month, @first.day) <= (date.year, date.month, date.day)
+  claim (result + 1, @first.month, @first.day) > (date.year, date.month, date.day)
+
+  if (date.month, date.day) >= @first.pair() { date.year } else { date.year - 1 }
 }
 
 pub fn starting_dates(years: Years, season: Season) -> List<Date> {

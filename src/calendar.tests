@@ -21,12 +21,30 @@ test "a leap day counts only in a leap year" {
   expect dates("2019..2019", "02-28..02-29") == ["2019-02-28"]
 }
 
+type DayOfYear = Int where 0 <= it < 366
+
+test "a season has the days that are met on the way from its first to its last" (
+  first: DayOfYear,
+  later: DayOfYear,
+) {
+  days = dates("2020..2020", "{all_year}")
+  met = List.filled_by(later + 1, step => days[(first + step) % days.size])
+  season = "{met[0]}..{met[later]}".replace("2020-", "")
+  expect dates("2020..2020", season) == met.sorted()
+}
+
+test "a season that ends the day before it begins is the whole year" {
+  expect dates("2019..2020", each("07-01..06-30", "03-01..02-29", "02-29..02-28")).size == 365 + 366
+}
+
 test "a winter is named for both of its years" {
   winter = Season.read("11-01..02-29") else panic("bad season")
   expect winter.name_at(Date { year: 1999, month: 11, day: 1 }) == "1999/00"
   expect winter.name_at(Date { year: 2000, month: 2, day: 1 }) == "1999/00"
   expect all_year.name_at(Date { year: 2000, month: 2, day: 1 }) == "2000"
 }
+
+test "years are read as they're written" (years: Years) { expect Years.read("{years}") == years }
 
 test "malformed years and seasons are refused" {
   expect Years.read(each("", "2020", "2021..2020", "2020..10000", "-1..5", "2020..")) is none
