@@ -31,8 +31,25 @@ data Page is Json { unit: Text, interval_minutes: Interval, readings: List<Entry
 data Entry is Json { time: Moment, value: Level?? }
 
 pub fn fetch(quantity: Quantity, url: Url, years: Years) -> Series fails FetchFailed {
+  // Each year is asked for once, in order.
+  claim before fetch_page(from, year) {
+    from == url and year == years.first + fetch_page.calls.size
+  }
+
+  claim if succeeds { fetched().size == years.last - years.first + 1 }
+
+  // A page that doesn't come, or makes no sense, stops it, and nothing else does.
+  claim succeeds == (fetch_page never failed and all_make_sense(fetched(), quantity, years.first))
+
+  // Each reading holds for just its interval, and every other minute is missing.
+  claim if succeeds { holds_just(result, fetched()) }
+
   var record = Series.new()
-  for year in years.first..=years.last {
+  for year in years.first..years.last + 1 {
+    invariant fetch_page.calls.size == year - years.first == fetched().size
+    invariant holds_just(record, fetched()) and is_ready_for(record, year)
+    invariant fetch_page never failed and all_make_sense(fetched(), quantity, years.first)
+
     page = fetch_page(url, year) catch e { fail FetchFailed { quantity, year, reason: "{e}" } }
     add_page(edit record, quantity, year, page) catch e {
       fail FetchFailed { quantity, year, reason: e.reason }
@@ -53,11 +70,39 @@ fn fetch_page(url: Url, year: Year) -> Page {
 data BadPage { reason: LogLine }
 
 fn add_page(edit record: Series, quantity: Quantity, year: Year, page: Page) {
+  proved require is_ready_for(record, year)
+  claim succeeds == page.makes_sense(quantity, year)
+  claim if succeeds { is_ready_for(record, year + 1) }
+  claim every pages: List<Page> {
+    if succeeds and holds_just(old record, pages) { holds_just(record, pages + [page]) }
+  }
+
   if page.unit != quantity.unit {
     fail BadPage { reason: "the unit is {page.unit}, but must be {quantity.unit}" }
   }
 
-  for entry in page.readings {
+  for done, entry in page.readings {
+    invariant every minute: Int {
+      record.is_ready_for(minute)
+        == if done == 0 {
+          (old record).is_ready_for(minute)
+        } else {
+          page.readings[done - 1].minute() < minute
+        }
+    }
+
+    invariant every i in 1..done { page.readings[i - 1].minute() < page.readings[i].minute() }
+    invariant every minute: Int {
+      every earlier: Level? {
+        if (old record).has_level(minute, earlier) {
+          record.has_level(
+            minute,
+            level_among(page.readings[..done], page.interval_minutes, minute, earlier),
+          )
+        }
+      }
+    }
+
     level = entry.value else fail bad_entry(entry, "has no value, not even null")
     if time.date(entry.time).year != year { fail bad_entry(entry, "is in another year") }
     start = minutes.at(entry.time) else fail bad_entry(entry, "isn't on a whole minute")
@@ -72,4 +117,49 @@ fn add_page(edit record: Series, quantity: Quantity, year: Year, page: Page) {
 
 fn bad_entry(entry: Entry, problem: LogLine) -> BadPage {
   BadPage { reason: "the reading at {entry.time} {problem}" }
+}
+
+// ## What the pages mean, for the claims above
+
+spec fn fetched() -> [Page] { fetch_page.calls.filter_map(call => call.result) }
+
+spec fn Entry.minute(self) -> Int { @time.micros() / 60_000_000 }
+
+spec fn Page.makes_sense(self, quantity: Quantity, year: Int) -> Bool {
+  @unit == quantity.unit and every i, entry in @readings {
+    entry.value is not none
+      and time.date(entry.time).year == year
+      and entry.time.micros() == entry.minute() * 60_000_000
+      and (i == 0 or @readings[i - 1].minute() < entry.minute())
+  }
+}
+
+spec fn all_make_sense(pages: [Page], quantity: Quantity, first: Year) -> Bool {
+  every i, page in pages { page.makes_sense(quantity, first + i) }
+}
+
+// A minute has the value of the latest reading, unless that's null or its interval is over. If it
+// comes before all of these entries, it keeps the level that the earlier pages gave it.
+spec fn level_among(entries: [Entry], interval: Int, minute: Int, earlier: Level?) -> Level? {
+  latest = entries.last_where(entry => entry.minute() <= minute) else return earlier
+  if minute < latest.minute() + interval { try latest.value } else { none }
+}
+
+spec fn level_in(pages: [Page], minute: Int) -> Level? {
+  page = try pages.last()
+  earlier = level_in(pages[..pages.size - 1], minute)
+  level_among(page.readings, page.interval_minutes, minute, earlier)
+}
+
+spec fn holds_just(record: Series, pages: [Page]) -> Bool {
+  every minute: Int { record.has_level(minute, level_in(pages, minute)) }
+}
+
+// Says whether a reading from this year on would come after all of those in the record.
+spec fn is_ready_for(record: Series, year: Int) -> Bool {
+  every moment: Moment {
+    if time.date(moment).year >= year and moment.micros() % 60_000_000 == 0 {
+      record.is_ready_for(moment.micros() / 60_000_000)
+    }
+  }
 }

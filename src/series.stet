@@ -15,7 +15,16 @@ pub type Series { readings: List<Reading> = [] }
 
 pub data OutOfOrder {}
 
-pub fn Series.new() -> Series { Series {} }
+pub fn Series.new() -> Series {
+  claim every minute: Int { not result.is_known(minute) and result.is_ready_for(minute) }
+
+  Series {}
+}
+
+// Says whether a reading at this minute would come after all of those so far.
+pub spec fn Series.is_ready_for(self, minute: Int) -> Bool {
+  every reading in @readings { reading.span.start < minute }
+}
 
 // Says whether this minute has a measured level.
 pub spec fn Series.is_known(self, minute: Int) -> Bool {
@@ -29,9 +38,20 @@ pub spec fn Series.is_within(self, limit: Level, minute: Int) -> Bool {
   }
 }
 
+// Says whether this is the minute's level, where none stands for missing data.
+pub spec fn Series.has_level(self, minute: Int, level: Level?) -> Bool {
+  @is_known(minute) == (level is not none) and every limit: Level {
+    @is_within(limit, minute) == (level is some(value) and value <= limit)
+  }
+}
+
 // Adds the next reading. If it comes early, the one before it is cut short.
 pub fn Series.add(edit self, reading: Reading) {
   claim fails == any earlier in old @readings { earlier.span.start >= reading.span.start }
+  claim if succeeds {
+    every minute: Int { @is_ready_for(minute) == (reading.span.start < minute) }
+  }
+
   claim if succeeds {
     every minute: Int {
       @is_known(minute)
