@@ -104,7 +104,7 @@ fn add_page(edit record: Series, quantity: Quantity, year: Year, page: Page) {
     }
 
     level = entry.value else fail bad_entry(entry, "has no value, not even null")
-    if time.date(entry.time).year != year { fail bad_entry(entry, "is in another year") }
+    if not is_in_year(entry.time, year) { fail bad_entry(entry, "is in another year") }
     start = minutes.at(entry.time) else fail bad_entry(entry, "isn't on a whole minute")
     record.add(Reading {
       span: Span { start, end: start + page.interval_minutes },
@@ -113,6 +113,12 @@ fn add_page(edit record: Series, quantity: Quantity, year: Year, page: Page) {
       fail bad_entry(entry, "isn't later than the one before it")
     }
   }
+}
+
+// A moment before the year 0 or after 9999 is given the nearest date, so the date is checked too.
+fn is_in_year(moment: Moment, year: Year) -> Bool {
+  date = time.date(moment)
+  date.year == year and date.start_of_day() <= moment < date.start_of_day() + 24h
 }
 
 fn bad_entry(entry: Entry, problem: LogLine) -> BadPage {
@@ -129,6 +135,7 @@ spec fn Page.makes_sense(self, quantity: Quantity, year: Int) -> Bool {
   @unit == quantity.unit and every i, entry in @readings {
     entry.value is not none
       and time.date(entry.time).year == year
+      and time.date(entry.time).day_number() == entry.minute().floor_div(24 * 60)
       and entry.time.micros() == entry.minute() * 60_000_000
       and (i == 0 or @readings[i - 1].minute() < entry.minute())
   }

@@ -62,3 +62,31 @@ test "a page that's cut off, or has no interval, is refused" {
   expect fetch_pages([whole[..each(0..whole.size)]]) fails FetchFailed { year: 1969, .. }
   expect fetch_pages([page_of(0, [])]) fails FetchFailed { year: 1969, .. }
 }
+
+test "a value that isn't one finite number is refused" {
+  value = each(`"1.5"`, `"NaN"`, "NaN", "1e999", "true", "[]", `9,"value":1`, `null,"value":1`)
+  expect fetch_pages([page_of(60, [("1969-06-01T12:00:00Z", value)])]) fails FetchFailed { .. }
+}
+
+test "a time that has no zone, or doesn't exist, is refused" {
+  at = each("1969-06-01T12:00:00", "1969-06-01", "1969-02-29T12:00:00Z", "1969-06-01T24:30:00Z")
+  expect fetch_pages([page_of(60, [(at, "1")])]) fails FetchFailed { .. }
+}
+
+test "a page that has no list of readings isn't taken for a year with no data" {
+  rest = each("", `,"readings":null`, `,"data":[]`)
+  expect fetch_pages([`{"unit":"m","interval_minutes":60` + rest + "}"]) fails FetchFailed { .. }
+}
+
+test "a reading is in its page's year by UTC, even at the ends of the calendar" {
+  (year, at) = each(
+    (1969, "1969-12-31T23:30:00-01:00"),
+    (1969, "1969-01-01T00:30:00+01:00"),
+    (9999, "9999-12-31T23:30:00-01:00"),
+    (0, "0000-01-01T00:30:00+01:00"),
+  )
+  years = Years { first: year, last: year }
+  with Http = web.FakeHttp { replies: [web.reply(200, page_of(60, [(at, "1")]))] } {
+    expect fetch(:waves, "https://waves.example", years) fails FetchFailed { .. }
+  }
+}

@@ -3,7 +3,7 @@ import json
 import time { Date }
 import server/scenarios {
   Behavior, CommandResult, FakeResponse, PeerRequest, Peers, peer_address, read_file, run_command,
-  set_peer, set_peer_behavior,
+  set_peer, set_peer_behavior, write_file,
 }
 
 with scenarios
@@ -18,7 +18,7 @@ shared type Servers {}
 Servers is Peers {
   fn respond(edit self, request: PeerRequest) -> FakeResponse {
     year = match request.route {
-      ["GET", "site", "2020.json"] => 2020
+      ["GET", "site" | "moved", "2020.json"] => 2020
       ["GET", "site", "2021.json"] => 2021
       else => return FakeResponse { status: 404 }
     }
@@ -177,5 +177,46 @@ test "whatever the network does, the report is right or there's none" {
     result = simulate(only: [], () => run_command(june))
     expect (result.exit_code, result.stdout) == (0, june_report)
       or (result.exit_code, result.stdout) == (3, "")
+  })
+}
+
+test "a redirect isn't followed, even to a page that would do" {
+  with_servers(() => {
+    headers: List<(Text, Text)> = [("location", "/moved/2020.json")]
+    moved = Behavior { path: "/site/2020.json", response: :status(each(301, 302, 307)), headers }
+    set_peer_behavior("waves", moved)
+    result = run_command(june)
+    expect result.exit_code == 3 and result.stdout == ""
+  })
+}
+
+test "a server has two minutes to answer" {
+  with_servers(() => {
+    set_peer("currents", :slow(115s))
+    expect run_command(june) == CommandResult { stdout: june_report }
+    set_peer("currents", :slow(125s))
+    expect run_command(june).exit_code == 3
+  })
+}
+
+test "addresses that were swapped give no report" {
+  with_servers(() => {
+    swapped = "WAVES_URL={peer_address("currents")}/site CURRENTS_URL={peer_address("waves")}/site"
+    result = run_command("{swapped} {june}")
+    expect result.exit_code == 3 and result.stdout == "" and result.stderr.contains("the unit is")
+  })
+}
+
+test "nonsense from a server leaves an earlier CSV as it was, and a good run replaces it" {
+  with_servers(() => {
+    peer = each("waves", "currents")
+    write_file("out.csv", "earlier")
+    set_peer_behavior(peer, Behavior { path: "/site/2021.json", body: "<html>Sign in</html>" })
+    result = run_command("{june} --csv out.csv")
+    expect result.exit_code == 3 and result.stdout == "" and read_file("out.csv") == "earlier"
+
+    set_peer(peer, :ok)
+    expect run_command("{june} --csv out.csv") == CommandResult { stdout: june_report }
+    expect read_file("out.csv") is some(saved) and saved.starts_with("start_date,")
   })
 }
