@@ -35,9 +35,14 @@ pub fn Replay.duration(self) -> Size {
   @end - @start
 }
 
+pub spec fn Plan.is_for(self, tasks: [Task], sea: Sea) -> Bool {
+  identical(@sea, sea)
+    and @stages.size == tasks.size
+    and every i, task in tasks { identical(@stages[i].task, task) }
+}
+
 pub fn Plan.new(tasks: [Task], take sea: Sea) -> Plan {
-  claim result.stages.size == tasks.size and identical(result.sea, old sea)
-  claim every i, task in tasks { identical(result.stages[i].task, task) }
+  claim result.is_for(tasks, old sea)
 
   stages = tasks.map(task => Stage { task, workable: sea.workable_minutes(task.limits) })
   Plan { stages, recorded: sea.recorded_minutes(), sea }
@@ -56,16 +61,28 @@ pub spec fn Plan.is_done_by(self, turns: [Turn]) -> Bool {
   turns.size == @stages.size and every i, turn in turns { turn.working == @stages[i].task.minutes }
 }
 
-pub fn Plan.replay(self, start: Minute) -> Replay {
-  claim result.start == start and @allows(start, result.turns)
-  claim (result.ending is :finished) == @is_done_by(result.turns)
+// All of the rules for a replay.
+pub spec fn Plan.is_followed_by(self, replay: Replay) -> Bool {
+  @allows(replay.start, replay.turns)
+    and (replay.ending is :finished) == @is_done_by(replay.turns)
+    and @ends_rightly(replay)
+}
 
-  // A replay never crosses missing data, and nothing else stops it early.
-  claim every minute in start..result.end { @sea.is_recorded(minute) }
-  claim result.ending is :finished or not @sea.is_recorded(result.end)
-  claim result.ending is :finished
-    or (result.ending is :missing_data)
-      == any minute: Int { minute >= result.end and @sea.is_recorded(minute) }
+// A replay never crosses missing data, and nothing else stops it early.
+pub spec fn Plan.ends_rightly(self, replay: Replay) -> Bool {
+  (every minute in replay.start..replay.end { @sea.is_recorded(minute) })
+    and (replay.ending is :finished or not @sea.is_recorded(replay.end))
+    and (replay.ending is :finished
+      or (replay.ending is :missing_data)
+        == any minute: Int { minute >= replay.end and @sea.is_recorded(minute) })
+}
+
+pub fn Plan.replay(self, start: Minute) -> Replay {
+  claim result.start == start and @is_followed_by(result)
+
+  // It ends when its last turn does, and one that finished has done all of the job's minutes.
+  claim result.end == (result.turns.last()?.end else start)
+  claim if result.ending is :finished { result.working == @stages.sum(each => each.task.minutes) }
 
   // Nobody is caught by the sea partway through a task that can't pause.
   claim every i, turn in result.turns {

@@ -10,11 +10,17 @@ pub type Percent = Int where 1 <= it <= 100
 // The minutes that some replays waited for the task at this position in the job.
 pub data TaskWait { position: Size, minutes: Int }
 
-pub fn run(plan: Plan, dates: [Date]) -> List<Trial> {
-  claim result.size == dates.size
-  claim every i, trial in result {
-    trial.date == dates[i] and trial.replay.start * 60_000_000 == dates[i].start_of_day().micros()
+// Says whether there's one replay from each date's midnight, and each keeps the plan's rules.
+pub spec fn are_replays_of(trials: [Trial], plan: Plan, dates: [Date]) -> Bool {
+  trials.size == dates.size and every i, trial in trials {
+    trial.date == dates[i]
+      and trial.replay.start * 60_000_000 == dates[i].start_of_day().micros()
+      and plan.is_followed_by(trial.replay)
   }
+}
+
+pub fn run(plan: Plan, dates: [Date]) -> List<Trial> {
+  claim are_replays_of(result, plan, dates)
 
   dates.map(date => Trial { date, replay: plan.replay(calendar.midnight(date)) })
 }
