@@ -9,12 +9,13 @@ import system
 import tasks
 import ./calendar { Season, Years }
 import ./export
-import ./feed
+import ./feed { Quantity }
 import ./job { Task }
 import ./replay { Plan }
 import ./report
 import ./sea { Sea }
-import ./trials
+import ./series { Series }
+import ./trials { Trial }
 
 // Replays a job through years of wave and current records, from WAVES_URL and CURRENTS_URL.
 data Options {
@@ -64,7 +65,21 @@ fn server_urls() -> (Url, Url) {
   (waves, currents)
 }
 
+// Says whether the record is what a fetch of this quantity and these years returned.
+spec fn was_fetched(record: Series, quantity: Quantity, url: Url, years: Years) -> Bool {
+  any feed.fetch(asked, from, span) returned got {
+    asked == quantity and from == url and span == years and identical(got, record)
+  }
+}
+
 fn fetch_sea(years: Years) -> Sea {
+  claim if succeeds {
+    any server_urls() returned urls {
+      was_fetched(result.waves, :waves, urls.0, years)
+        and was_fetched(result.currents, :currents, urls.1, years)
+    }
+  }
+
   (waves_url, currents_url) = server_urls()
   (waves, currents) = tasks.all(
     () => feed.fetch(:waves, waves_url, years),
@@ -76,7 +91,46 @@ fn fetch_sea(years: Years) -> Sea {
   Sea { waves, currents }
 }
 
+// Says whether these are the replays of the job that was read, through the records that were
+// fetched, from each date that the options ask for.
+spec fn are_as_asked(options: Options, job_tasks: [Task], all: [Trial]) -> Bool {
+  dates = calendar.starting_dates(options.years, options.season)
+  (any read_job(file) returned got {
+    identical(file, options.job_file) and identical(got, job_tasks)
+  })
+    and any fetch_sea(years) returned sea {
+      years == options.years
+        and any Plan.new(_, _) returned plan {
+          plan.is_for(job_tasks, sea) and trials.are_replays_of(all, plan, dates)
+        }
+    }
+}
+
 fn run(options: Options) {
+  // The report and the CSV are made from those replays, so there's neither if a server fails.
+  claim before report.summary(listed, season, all) {
+    season == options.season and are_as_asked(options, listed, all)
+  }
+
+  claim before export.to_csv(all, count) {
+    any read_job(_) returned listed { count == listed.size and are_as_asked(options, listed, all) }
+  }
+
+  // Nothing else is printed or saved, and a run that succeeds has written what was asked for.
+  claim never uses Stdout except [io.write_stdout]
+  claim never uses files except [files.read, io.save]
+  claim before io.write_stdout(bytes) {
+    any report.summary(_, _, _) returned text { bytes == text.bytes }
+  }
+
+  claim before io.save(_, bytes, _) {
+    any export.to_csv(_, _) returned text { bytes == text.bytes }
+  }
+
+  claim if succeeds {
+    io.write_stdout returned _ and (options.csv is none or io.save returned _)
+  }
+
   job_tasks = read_job(options.job_file)
   if options.csv is some(file) { check_destination(file, options.job_file) }
 
@@ -102,6 +156,10 @@ fn run(options: Options) {
 }
 
 fn main() -> u8 {
+  // Apart from the help, all output goes through `run`.
+  claim never uses Stdout except [run, cli.read, cli.report]
+  claim never uses files except [run]
+
   options = cli.read<Options>("days-lost") catch e { return cli.report(e) }
   run(options) catch e {
     return io.report(e.problem.exit_code, "days-lost: {e.message}")
