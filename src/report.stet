@@ -10,6 +10,10 @@ const bad_year: Percent = 90
 const minutes_per_day = 24 * 60
 
 pub fn summary(tasks: [Task], season: Season, all: [Trial]) -> Text {
+  // The durations and the ranking are drawn from all of the finished replays, and no others.
+  claim before durations(given) { are_the_finished(given, all) }
+  claim before waiting(_, given) { are_the_finished(given, all) }
+
   finished = all.filter(trial => trial.is_finished())
   dates = all.size.with_noun("starting date", "starting dates")
   var sections: List<Text> = ["Replayed the job from {dates}, and {finished.size} finished.\n"]
@@ -20,6 +24,10 @@ pub fn summary(tasks: [Task], season: Season, all: [Trial]) -> Text {
   if finished.size < all.size { sections.push(unfinished(tasks, all)) }
 
   sections.join("\n")
+}
+
+spec fn are_the_finished(given: [Trial], all: [Trial]) -> Bool {
+  identical(given, all.filter(trial => trial.replay.ending is :finished))
 }
 
 fn durations(finished: [Trial]) -> Text {
@@ -109,8 +117,13 @@ fn task_label(tasks: [Task], position: Size) -> Text {
   "{position + 1}: {printf.replace_control_chars(tasks[position].name)}"
 }
 
-// Divides to the nearest whole number.
-fn rounded(amount: Int, divisor: Int) -> Int { (amount + divisor / 2) / divisor }
+// Divides to the nearest whole number. A half is rounded up.
+fn rounded(amount: Int, divisor: Int) -> Int {
+  proved require amount >= 0 and divisor > 0
+  claim (2 * result - 1) * divisor <= 2 * amount < (2 * result + 1) * divisor
+
+  (amount + divisor / 2) / divisor
+}
 
 fn days_and_time(minutes: Int) -> Text {
   hours = minutes % minutes_per_day / 60

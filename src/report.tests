@@ -67,3 +67,26 @@ test "a task's name can't control the terminal" {
 expect [1, 1440, 1441].map(vessel_days) == [1, 1, 2]
 expect days_and_time(11 * 1440 + 23 * 60 + 59) == "11d 23h 59m"
 expect [4, 5, 14].map(amount => rounded(amount, 10)) == [0, 1, 1]
+
+test "tasks that tie keep the job's order, and means and shares are rounded to the nearest" {
+  // The tasks wait for 1, 0, 5 and 1 minutes on the first day, and not at all on the second.
+  limits = [0.8, 0.8, 0.6, 0.4]
+  currents = List<Level?>.filled_by(1500, minute => match minute {
+    0 => 0.9
+    1..=7 => 0.7
+    8..=9 => 0.5
+    else => 0.3
+  })
+
+  tasks = limits.map(limit => task_of("Cut", 1, 1.0, limit, can_pause: true))
+  sea = Sea { waves: series_of(1500, [0.5]), currents: series_of(1, currents) }
+  all = trials.run(Plan.new(tasks, sea), [0, 1].map(day => Date.from_day_number(day)))
+  expect waiting(tasks, all) == """
+    Waiting for task   Mean wait  Share
+    3: Cut            0d 00h 03m    71%
+    1: Cut            0d 00h 01m    14%
+    4: Cut            0d 00h 01m    14%
+    2: Cut            0d 00h 00m     0%
+
+    """
+}

@@ -2,6 +2,7 @@
 import time { Date }
 import ./calendar
 import ./replay { Plan, Replay }
+import ./stage { Turn }
 
 pub data Trial { date: Date, replay: Replay }
 
@@ -61,12 +62,72 @@ fn percentile(values: [Size], percent: Percent) -> Int? {
 // Lists the job's tasks, beginning with the one that was waited for most. Ties keep the job's
 // order.
 pub fn waits_by_task(trials: [Trial], task_count: Size) -> List<TaskWait> {
+  // Each task is listed once, with all of the minutes that these replays waited for it.
+  claim result.size == task_count
+  claim every position in 0..task_count { result.any(wait => wait.position == position) }
+  claim every wait in result {
+    wait.position < task_count
+      and wait.minutes == trials.sum(trial => waited_at(trial.replay.turns, wait.position))
+  }
+
+  claim every j in 0..result.size {
+    every i in 0..j {
+      result[i].minutes > result[j].minutes
+        or (result[i].minutes == result[j].minutes and result[i].position < result[j].position)
+    }
+  }
+
+  // No minute of waiting is lost or counted twice.
+  claim if every trial in trials { trial.replay.turns.size <= task_count } {
+    result.sum(wait => wait.minutes) == trials.sum(trial => trial.replay.waiting)
+  }
+
   waits = List.filled_by(task_count, position => {
     TaskWait { position, minutes: trials.sum(trial => trial.wait_for(position)) }
   })
 
+  proof waits_add_up(trials, waits)
   waits.sorted_by(wait => -wait.minutes)
+}
+
+pub spec fn waited_at(turns: [Turn], position: Int) -> Int {
+  if 0 <= position < turns.size { turns[position].waiting } else { 0 }
 }
 
 // A replay that stopped before this task didn't wait for it.
 fn Trial.wait_for(self, position: Size) -> Int { @replay.turns.get(position)?.waiting else 0 }
+
+proof fn waits_add_up(trials: [Trial], waits: [TaskWait]) {
+  require every position, wait in waits {
+    wait.position == position
+      and wait.minutes == trials.sum(trial => waited_at(trial.replay.turns, wait.position))
+  }
+
+  claim if every trial in trials { trial.replay.turns.size <= waits.size } {
+    waits.sum(wait => wait.minutes) == trials.sum(trial => trial.replay.waiting)
+  }
+
+  if every trial in trials { trial.replay.turns.size <= waits.size } {
+    prove every trial in trials {
+      trial.replay.waiting == waits.sum(wait => waited_at(trial.replay.turns, wait.position))
+    } by {
+      turns_add_up(trial.replay.turns, waits)
+    }
+
+    sum_by_rows_or_columns(
+      trials,
+      waits,
+      (trial, wait) => waited_at(trial.replay.turns, wait.position),
+      trial => trial.replay.waiting,
+      wait => wait.minutes,
+    )
+  }
+}
+
+proof fn turns_add_up(turns: [Turn], waits: [TaskWait]) {
+  require every position, wait in waits { wait.position == position }
+  claim waits.sum(wait => waited_at(turns, wait.position))
+    == turns[..min(turns.size, waits.size)].sum(turn => turn.waiting)
+
+  if not waits.is_empty() { turns_add_up(turns, waits[..waits.size - 1]) }
+}
