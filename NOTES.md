@@ -31,6 +31,9 @@
 - A season that runs over the new year takes all of its dates in those years, so its first and last
   winters are partial.
 - Tasks are ranked by their waiting in finished replays, and ties keep the job's order.
+- Mean waits and shares are rounded to the nearest minute and percent, with halves going up, so the
+  shares may not add up to 100.
+- If replays tie for worst, the report names the earliest date.
 - The report warns if any unfinished replay had already lasted as long as the bad year.
 - Each page is tried up to four times, for two minutes each, and may be up to 135 MB, which is 256
   bytes for each minute of a year. Redirects aren't followed.

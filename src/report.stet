@@ -31,7 +31,7 @@ spec fn are_the_finished(given: [Trial], all: [Trial]) -> Bool {
 }
 
 fn durations(finished: [Trial]) -> Text {
-  worst = finished.max_by(trial => trial.replay.duration()) else panic("some replay finished")
+  worst = finished[trials.find_longest(finished) else panic("some replay finished")]
   rows: List<List<Text>> = [
     ["Finished replays", "Duration", "Vessel days"],
     duration_row("No waiting", worst.replay.working),

@@ -4,10 +4,9 @@ import ./replay { Plan }
 import ./sea { Sea }
 import ./series { Level }
 
-// Reports on an hour's weld that starts on each day from 1970-01-01. There's a wave height for
-// each.
-fn weld_report(waves: [Level?], name: Str = "Weld") -> Text {
-  tasks = [task_of(name, 60, 1.0, 1.0, can_pause: false)]
+// Reports on a weld that starts on each day from 1970-01-01. There's a wave height for each.
+fn weld_report(waves: [Level?], name: Str = "Weld", minutes: job.Length = 60) -> Text {
+  tasks = [task_of(name, minutes, 1.0, 1.0, can_pause: false)]
   sea = Sea { waves: series_of(1440, waves), currents: series_of(waves.size * 1440, [0.5]) }
   dates = List.filled_by(waves.size, day => Date.from_day_number(day))
   summary(tasks, calendar.all_year, trials.run(Plan.new(tasks, sea), dates))
@@ -53,6 +52,39 @@ test "if nothing finishes, there are no durations, and the task at fault is name
 test "a storm that ends in missing data brings a warning" {
   expect weld_report([2.0, 2.0, none, 0.5])
     .ends_with("  2 had already overrun the bad year, so it may be too low.\n")
+}
+
+test "the warning begins when an unfinished replay has lasted exactly as long as the bad year" {
+  // The first replay is stopped after a day. Those that finish take as long as the weld.
+  waves: List<Level?> = [2.0, none, 0.5, 0.5]
+  expect weld_report(waves, minutes: each(1439, 1440))
+    .ends_with("  1 had already overrun the bad year, so it may be too low.\n")
+  expect not weld_report(waves, minutes: 1441).contains("overrun")
+}
+
+test "the warning goes by the bad year, and not by the typical or the worst replay" {
+  // Three replays are stopped, after 3, 2 and 1 days.
+  storm: List<Level?> = [2.0, 2.0, 2.0, none]
+  text = weld_report(storm + [2.0, 2.0] + List<Level?>.filled(8, 0.5))
+  expect text.contains("Bad year (P90)           1d 01h 00m")
+  expect text.ends_with("  2 had already overrun the bad year, so it may be too low.\n")
+}
+
+test "if two replays tie for worst, the earlier date is named" {
+  expect weld_report([0.5, 2.0, 0.5, 2.0, 0.5]).contains("Worst (from 1970-01-02)  1d 01h 00m")
+}
+
+test "the worst replay is one that finished" {
+  expect weld_report([2.0, 2.0, none, 0.5]).contains("Worst (from 1970-01-04)  0d 01h 00m")
+}
+
+test "a season in which nothing finished has no durations" {
+  text = weld_report(List<Level?>.filled(365, none) + [0.5])
+  expect text.contains("""
+    Season  Finished  Unfinished     Typical       Worst
+    1970           0         365           -           -
+    1971           1           0  0d 01h 00m  0d 01h 00m
+    """)
 }
 
 test "a calm record has no waiting and nothing unfinished" {

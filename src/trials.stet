@@ -59,6 +59,19 @@ fn percentile(values: [Size], percent: Percent) -> Int? {
   values.sorted()[rank - 1]
 }
 
+// Returns the position of the replay that lasted longest. If several tie, it's the first of them.
+pub fn find_longest(trials: [Trial]) -> Size? {
+  claim (result is none) == trials.is_empty()
+  claim if result is some(at) {
+    at < trials.size and every i, other in trials {
+      longer_by = trials[at].replay.duration() - other.replay.duration()
+      longer_by > 0 or (longer_by == 0 and at <= i)
+    }
+  }
+
+  trials.find_max_by(trial => trial.replay.duration())
+}
+
 // Lists the job's tasks, beginning with the one that was waited for most. Ties keep the job's
 // order.
 pub fn waits_by_task(trials: [Trial], task_count: Size) -> List<TaskWait> {
