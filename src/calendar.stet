@@ -16,6 +16,9 @@ pub const all_year = Season {
 
 const leap_year = 2000
 
+// The years 0 to 9999 have no more dates than this.
+pub const max_dates = 10_000 * 366
+
 pub Years is Shown, FromText {
   misfit = "must be the first and last year, as in 2015..2024"
 
@@ -86,6 +89,7 @@ pub fn starting_dates(years: Years, season: Season) -> List<Date> {
     result.has(date) == (years.first <= date.year <= years.last and season.has(date))
   }
 
+  claim result.size <= max_dates
   claim every i in 1..result.size { result[i - 1].day_number() < result[i].day_number() }
 
   first = Date { year: years.first, month: 1, day: 1 }

@@ -2,6 +2,8 @@
 //
 // Fetches wave and current records from WAVES_URL and CURRENTS_URL, replays the job from each date
 // of the season, and prints a report.
+must only panic explicitly
+
 import cli
 import io
 import settings

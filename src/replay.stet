@@ -96,23 +96,25 @@ pub fn Plan.replay(self, start: Minute) -> Replay {
 
   deadline = @recorded.first_absent(start)
   var turns = List<Turn>(), now = start, ending = Ending.finished
+  var working: Size = 0, waiting: Size = 0
   for done, next in @stages {
     invariant turns.size == done and @allows(start, turns) and ending is :finished
     invariant every i, turn in turns { turn.working == @stages[i].task.minutes }
     invariant start <= now <= deadline
       and now == if done == 0 { start } else { turns[done - 1].end }
-    invariant turns.sum(turn => turn.working) + turns.sum(turn => turn.waiting) == now - start
+    invariant working == turns.sum(turn => turn.working)
+    invariant waiting == turns.sum(turn => turn.waiting) and working + waiting == now - start
 
     turn = next.work(now, deadline)
     turns.push(turn)
     now = turn.end
+    working += turn.working
+    waiting += turn.waiting
     if turn.working < next.task.minutes {
       ending = if @recorded.has_any_from(now) { :missing_data } else { :end_of_record }
       break
     }
   }
 
-  working = turns.sum(turn => turn.working)
-  waiting = turns.sum(turn => turn.waiting)
   Replay { start, end: now, working, waiting, turns, ending }
 }

@@ -10,6 +10,8 @@ const bad_year: Percent = 90
 const minutes_per_day = 24 * 60
 
 pub fn summary(tasks: [Task], season: Season, all: [Trial]) -> Text {
+  require all.size <= calendar.max_dates  // So the sums of their minutes can't overflow.
+
   // The durations and the ranking are drawn from all of the finished replays, and no others.
   claim before durations(given) { are_the_finished(given, all) }
   claim before waiting(_, given) { are_the_finished(given, all) }
@@ -58,6 +60,8 @@ fn vessel_days(minutes: Int) -> Int {
 }
 
 fn waiting(tasks: [Task], finished: [Trial]) -> Text {
+  require finished.size <= calendar.max_dates
+
   total = finished.sum(trial => trial.replay.waiting)
   if total == 0 { return "No finished replay had to wait.\n" }
 
@@ -91,6 +95,8 @@ fn seasons(season: Season, all: [Trial]) -> Text {
 
 // Long replays are the likeliest to be cut off, so this says what leaving them out may hide.
 fn unfinished(tasks: [Task], all: [Trial]) -> Text {
+  require all.size <= calendar.max_dates
+
   stopped = all.filter(trial => not trial.is_finished())
   at_gap = stopped.count(trial => trial.replay.ending is :missing_data)
   at_end = stopped.count(trial => trial.replay.ending is :end_of_record)
@@ -114,12 +120,14 @@ fn unfinished(tasks: [Task], all: [Trial]) -> Text {
 
 // Tasks are numbered, since two may have the same name.
 fn task_label(tasks: [Task], position: Size) -> Text {
+  require position < tasks.size
+
   "{position + 1}: {printf.replace_control_chars(tasks[position].name)}"
 }
 
 // Divides to the nearest whole number. A half is rounded up.
 fn rounded(amount: Int, divisor: Int) -> Int {
-  proved require amount >= 0 and divisor > 0
+  require divisor > 0 and 0 <= amount <= Int.max_value() - divisor
   claim (2 * result - 1) * divisor <= 2 * amount < (2 * result + 1) * divisor
 
   (amount + divisor / 2) / divisor

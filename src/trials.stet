@@ -26,7 +26,12 @@ pub fn run(plan: Plan, dates: [Date]) -> List<Trial> {
   dates.map(date => Trial { date, replay: plan.replay(calendar.midnight(date)) })
 }
 
-pub fn Trial.is_finished(self) -> Bool { @replay.ending is :finished }
+pub fn Trial.is_finished(self) -> Bool {
+  // Other claims call this, so a slip here would change them too.
+  claim result == (@replay.ending is not :missing_data | :end_of_record)
+
+  @replay.ending is :finished
+}
 
 // Returns the shortest duration that at least `percent` of the finished replays kept within.
 pub fn duration_at(trials: [Trial], percent: Percent) -> Int? {
@@ -75,6 +80,8 @@ pub fn find_longest(trials: [Trial]) -> Size? {
 // Lists the job's tasks, beginning with the one that was waited for most. Ties keep the job's
 // order.
 pub fn waits_by_task(trials: [Trial], task_count: Size) -> List<TaskWait> {
+  require trials.size <= calendar.max_dates
+
   // Each task is listed once, with all of the minutes that these replays waited for it.
   claim result.size == task_count
   claim every position in 0..task_count { result.any(wait => wait.position == position) }
