@@ -40,6 +40,18 @@ test "a call is tried four times" {
   }
 }
 
+test "a busy server is tried again, but one that refuses isn't" {
+  page = web.reply(200, page_of(60, []))
+  years = Years { first: 2020, last: 2020 }
+  with Http = web.FakeHttp { replies: [web.reply(each(429, 500, 502, 503, 504)), page] } {
+    expect fetch(:waves, "https://waves.example", years) succeeds
+  }
+
+  with Http = web.FakeHttp { replies: [web.reply(each(401, 403, 404)), page] } {
+    expect fetch(:waves, "https://waves.example", years) fails FetchFailed { year: 2020, .. }
+  }
+}
+
 test "a page that makes no sense is refused" {
   noon = "1969-06-01T12:00:00Z"
   expect problem(page_of(60, [(noon, "1")], unit: "cm")) == "the unit is cm, but must be m"

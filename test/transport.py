@@ -1,0 +1,77 @@
+#!/usr/bin/env python3
+# Tests what only real sockets and files show of the built program, $PROGRAM: the largest page, other
+# ways to send a page, and a report that can't be written.
+import gzip
+import http.server
+import json
+import os
+import pathlib
+import subprocess
+import threading
+
+MAX_PAGE_BYTES = 366 * 24 * 60 * 256
+
+
+def page(unit):
+    readings = [{"time": "2020-06-01T00:00:00Z", "value": 0.1}]
+    return json.dumps({"unit": unit, "interval_minutes": 60, "readings": readings}).encode()
+
+
+def sized(body):
+    return {"Content-Length": len(body)}, body
+
+
+def zipped(body):
+    headers, body = sized(gzip.compress(body, compresslevel=1))
+    return {**headers, "Content-Encoding": "gzip"}, body
+
+
+class Handler(http.server.BaseHTTPRequestHandler):
+    def do_GET(self):
+        headers, body = self.server.waves if self.path == "/waves/2020.json" else sized(page("m/s"))
+        self.send_response(200)
+        for name, value in headers.items():
+            self.send_header(name, value)
+        self.end_headers()
+        try:
+            self.wfile.write(body)
+        except ConnectionError:
+            pass  # The program hangs up on a page that's too large.
+
+    def log_message(self, *_):
+        pass
+
+
+server = http.server.ThreadingHTTPServer(("127.0.0.1", 0), Handler)
+threading.Thread(target=server.serve_forever, daemon=True).start()
+pathlib.Path("job.csv").write_text("task,minutes,max_wave_m,max_current_m_s,can_pause\nWeld,60,1.5,0.5,no\n")
+
+
+def run(waves, stdout=subprocess.PIPE):
+    """Runs the program, with these headers and this body as the page of waves."""
+    server.waves = waves
+    url = f"http://127.0.0.1:{server.server_port}"
+    env = {**os.environ, "WAVES_URL": f"{url}/waves", "CURRENTS_URL": f"{url}/currents"}
+    command = [os.environ["PROGRAM"], "job.csv", "--years", "2020..2020", "--season", "06-01..06-01"]
+    return subprocess.run(command, env=env, stdout=stdout, stderr=subprocess.PIPE, text=True)
+
+
+plain = run(sized(page("m")))
+assert plain.returncode == 0 and plain.stdout.startswith("Replayed the job from 1 starting date, and 1 finished."), plain
+
+# A page may be compressed, or end when its connection does.
+largest = page("m").ljust(MAX_PAGE_BYTES)
+for waves in [zipped(page("m")), ({}, page("m")), sized(largest)]:
+    result = run(waves)
+    assert (result.returncode, result.stdout) == (0, plain.stdout), result
+
+# It can't be too large, even once it's unpacked, or cut short.
+for waves in [sized(largest + b" "), zipped(largest + b" "), ({}, page("m")[:-1])]:
+    result = run(waves)
+    assert (result.returncode, result.stdout) == (3, ""), result
+    assert result.stderr.splitlines()[-1].startswith("days-lost: can't get the waves for 2020: "), result
+
+reader, writer = os.pipe()
+os.close(reader)
+result = run(sized(page("m")), stdout=writer)
+assert result.returncode == 4 and result.stderr.startswith("days-lost: the report is incomplete: "), result
