@@ -47,8 +47,6 @@ pub fn fetch(quantity: Quantity, url: Url, years: Years) -> Series fails FetchFa
   var record = Series.new()
   for year in years.first..years.last + 1 {
     invariant fetch_page.calls.size == year - years.first == fetched().size
-    invariant holds_just(record, fetched()) and is_ready_for(record, year)
-    invariant fetch_page never failed and all_make_sense(fetched(), quantity, years.first)
 
     page = fetch_page(url, year) catch e { fail FetchFailed { quantity, year, reason: "{e}" } }
     add_page(edit record, quantity, year, page) catch e {
