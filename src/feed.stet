@@ -1,6 +1,6 @@
 // Fetches a record from its server, which has a page of JSON for each year. README.md describes it.
 import json { Json }
-import time { Year }
+import time { Date, Year }
 import web
 import ./calendar { Years }
 import ./minutes { Span }
@@ -79,6 +79,9 @@ fn add_page(edit record: Series, quantity: Quantity, year: Year, page: Page) {
     fail BadPage { reason: "the unit is {page.unit}, but must be {quantity.unit}" }
   }
 
+  // time.date won't do here, since it moves a moment from outside the years 0 to 9999 into them.
+  year_start = Date { year, month: 1, day: 1 }.start_of_day()
+  year_end = Date { year, month: 12, day: 31 }.start_of_day() + 24h
   for done, entry in page.readings {
     invariant every minute: Int {
       record.is_ready_for(minute)
@@ -102,7 +105,7 @@ fn add_page(edit record: Series, quantity: Quantity, year: Year, page: Page) {
     }
 
     level = entry.value else fail bad_entry(entry, "has no value, not even null")
-    if not is_in_year(entry.time, year) { fail bad_entry(entry, "is in another year") }
+    if not year_start <= entry.time < year_end { fail bad_entry(entry, "is in another year") }
     start = minutes.at(entry.time) else fail bad_entry(entry, "isn't on a whole minute")
     record.add(Reading {
       span: Span { start, end: start + page.interval_minutes },
@@ -111,12 +114,6 @@ fn add_page(edit record: Series, quantity: Quantity, year: Year, page: Page) {
       fail bad_entry(entry, "isn't later than the one before it")
     }
   }
-}
-
-// A moment before the year 0 or after 9999 is given the nearest date, so the date is checked too.
-fn is_in_year(moment: Moment, year: Year) -> Bool {
-  date = time.date(moment)
-  date.year == year and date.start_of_day() <= moment < date.start_of_day() + 24h
 }
 
 fn bad_entry(entry: Entry, problem: LogLine) -> BadPage {
