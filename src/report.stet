@@ -33,6 +33,9 @@ spec fn are_the_finished(given: [Trial], all: [Trial]) -> Bool {
 }
 
 fn durations(finished: [Trial]) -> Text {
+  claim before trials.find_longest(given) { identical(given, finished) }
+  claim before trials.duration_at(given, _) { identical(given, finished) }
+
   worst = finished[trials.find_longest(finished) else panic("some replay finished")]
   rows: List<List<Text>> = [
     ["Finished replays", "Duration", "Vessel days"],
@@ -61,6 +64,9 @@ fn vessel_days(minutes: Int) -> Int {
 
 fn waiting(tasks: [Task], finished: [Trial]) -> Text {
   require finished.size <= calendar.max_dates
+  claim before trials.waits_by_task(given, count) {
+    identical(given, finished) and count == tasks.size
+  }
 
   total = finished.sum(trial => trial.replay.waiting)
   if total == 0 { return "No finished replay had to wait.\n" }
