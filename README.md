@@ -68,22 +68,53 @@ Thirty years of currents at one a minute, from a local server, took about 4 s an
 demo's job, and 10 s and 1.9 GB for a job of 100 tasks.
 
 ## What's proved
-For any readings, job and starting minute:
+The proofs begin once the options, the job file and each page's JSON have been read. They end with
+the figures, before those are written as text.
+
+**The records**
+- A record has one page for each year. Its fetch succeeds exactly when every page is read and has
+  the right unit, and its readings each have a value or a null, and are on whole minutes, in order
+  and in its year.
+- A reading holds for just its interval, or until the next one. A null, and any minute that no
+  reading covers, is missing data.
 - A minute is workable exactly when the wave and current readings that cover it are both within the
   task's limits. Missing data is never workable.
+
+**The replays**
+- Each date from the season's first day to its last, in the chosen years, is replayed once, from its
+  midnight. No other date is.
 - A task that can't pause is done whole, in the first window that's entirely within its limits, or
   isn't started. One that can pause works in every workable minute and no other, until it's done.
   Each task is ready the minute that the one before it is done.
 - Working and waiting minutes add up exactly to each replay's duration, finished or not.
 - A replay never crosses a minute that either record lacks, and nothing else leaves it unfinished.
   It's put down to the end of the record only if no later minute is in both records.
+
+**The figures**
+- The report and the CSV are given just those replays, of the job that was read, through the records
+  that were fetched. If either fetch fails, neither is written.
 - A percentile is the shortest duration that so many of the finished replays kept within.
   Unfinished replays don't count.
-- Each date that the season accepts, in the chosen years, is replayed once, from its midnight.
+- The worst replay is the longest that finished, and the earliest if several tie.
+- The ranking has each task once, with all of its waiting in the finished replays, longest first.
+  Ties keep the job's order, and the tasks' waits add up to those replays' waiting.
+- Vessel days are rounded up, and the division for a mean or a share is to the nearest whole number.
+
+No sum, division or index in src/ can overflow or fail, for any input. That doesn't cover Stet's
+libraries, or running out of memory.
 
 ## What's only tested
-Reading the job and the options, which dates a season accepts, fetching and checking the pages,
-ranking the tasks, writing the report and the CSV, and the command that joins the proved parts. The
-tests include failing servers, and compare 30 years of replays with a separate model. The only
-servers that have been tried are the demo's, static files and fakes. The sums of minutes are checked
-for overflow at run time.
+- Reading the options, the servers' addresses, the job file and a page's JSON.
+- The HTTP calls: each page's address, the retries, the redirects, and the limits on time and size.
+- Which figure goes on which line of the report or in which column of the CSV, and how it's written.
+  That includes what's divided for a mean or a share, and grouping the replays into seasons.
+- The report's counts of unfinished replays, and its warning about the bad year.
+- The exit codes, and that `--csv` won't overwrite the job.
+
+The tests include failing servers, and compare each replay and each line of the report with a
+separate model, over 30 years. The only servers that have been tried are the demo's, static files
+and fakes, and none of them used HTTPS.
+
+## What's checked at run time
+The table of durations is only made if some replay finished. It checks that again, and would panic
+if none had.
