@@ -69,6 +69,16 @@ test "a marker such as -999 isn't taken for a calm sea" {
   expect problem(page_of(60, [("1969-06-01T12:00:00Z", "-999")])).contains("must be 0 or more")
 }
 
+test "a marker such as 99 or 9999 isn't taken for a storm" {
+  quantity = each(Quantity.all)
+  marker = each("99.0", "99.99", "999", "9999", "32767", "9.969209968386869e36")
+  page = page_of(60, [("2020-06-01T12:00:00Z", marker)], quantity.unit)
+  years = Years { first: 2020, last: 2020 }
+  with Http = web.FakeHttp { replies: [web.reply(200, page)] } {
+    expect fetch(quantity, "https://sea.example", years) fails FetchFailed { year: 2020, .. }
+  }
+}
+
 test "a page that's cut off, or has no interval, is refused" {
   whole = page_of(60, [("1969-06-01T12:00:00Z", "1")])
   expect fetch_pages([whole[..each(0..whole.size)]]) fails FetchFailed { year: 1969, .. }
