@@ -6,10 +6,11 @@ import ./calendar { Years }
 import ./minutes { Span }
 import ./series { Level, Reading, Series }
 
-// Checking the unit also catches two addresses that were swapped.
-pub table Quantity | unit: Str {
-  waves            | "m"
-  currents         | "m/s"
+// Checking the unit also catches two addresses that were swapped. `max_level` is half as much again
+// as any sea has been measured at, which is about 19 m and 10 m/s.
+pub table Quantity | unit: Str | max_level: Level {
+  waves            | "m"       | 30.0
+  currents         | "m/s"     | 15.0
 }
 
 pub data FetchFailed { quantity: Quantity, year: Year, reason: LogLine }
@@ -43,6 +44,9 @@ pub fn fetch(quantity: Quantity, url: Url, years: Years) -> Series fails FetchFa
 
   // Each reading holds for just its interval, and every other minute is missing.
   claim if succeeds { holds_just(result, fetched()) }
+
+  // No vessel waits for a sea that can't exist.
+  claim if succeeds { is_possible(result, quantity) }
 
   var record = Series.new()
   for year in years.first..years.last + 1 {
@@ -155,6 +159,12 @@ spec fn level_in(pages: [Page], minute: Int) -> Level? {
 
 spec fn holds_just(record: Series, pages: [Page]) -> Bool {
   every minute: Int { record.has_level(minute, level_in(pages, minute)) }
+}
+
+spec fn is_possible(record: Series, quantity: Quantity) -> Bool {
+  every minute: Int {
+    record.is_known(minute) == record.is_within(quantity.max_level, minute)
+  }
 }
 
 // Says whether a reading from this year on would come after all of those in the record.
