@@ -7,6 +7,9 @@
   within. "Typical" is P50. The report also lists each season, for a reader who means the worst one.
 - **What is the sea doing between two readings?** A reading is taken to hold until the next is due.
   Nothing is interpolated, so a peak of the tide that falls between two readings isn't seen.
+- **What should a marker for missing data do?** A value over 30 m or 15 m/s is more than any sea has
+  reached, so its page is refused, as it is for a negative one. It could count as missing instead,
+  but then so would most of a record that's in centimetres.
 
 ## Rules that must always hold
 1. A task that can't pause starts only when its entire window is within limits.

@@ -57,12 +57,14 @@ on for each year, so a folder of static files will do.
       {"time": "2020-01-01T03:00:00Z", "value": null}
     ]}
 
-- The unit is `m` for significant wave height, and `m/s` for current speed. No value is negative.
+- The unit is `m` for significant wave height, and `m/s` for current speed. No value is negative, or
+  over 30 m or 15 m/s.
 - Times are on whole minutes, in order, and in the page's year by UTC.
 - A reading holds for `interval_minutes`, or until the next one if that comes sooner. The interval
   may differ between the servers, and between years.
-- Missing data is a null, or a reading that's left out. A marker such as 9999 would count as a storm.
-  A year with no data has an empty list, since a 404 is an error.
+- Missing data is a null, or a reading that's left out. A marker such as -999, 99 or 9999 is refused,
+  but one that a sea could have, such as 0 or 9.99, is taken for a measurement. A year with no data
+  has an empty list, since a 404 is an error.
 
 Thirty years of currents at one a minute, from a local server, took about 4 s and 470 MB for the
 demo's job, and 10 s and 1.9 GB for a job of 100 tasks.
@@ -73,8 +75,9 @@ the figures, before those are written as text.
 
 **The records**
 - A record has one page for each year. Its fetch succeeds exactly when every page is read and has
-  the right unit, and its readings each have a value or a null, and are on whole minutes, in order
-  and in its year.
+  the right unit, and its readings each have a null or a value that's not too high, and are on whole
+  minutes, in order and in its year.
+- No minute of a record has waves over 30 m or a current over 15 m/s.
 - A reading holds for just its interval, or until the next one. A null, and any minute that no
   reading covers, is missing data.
 - A minute is workable exactly when the wave and current readings that cover it are both within the

@@ -75,6 +75,7 @@ fn add_page(edit record: Series, quantity: Quantity, year: Year, page: Page) {
   proved require is_ready_for(record, year)
   claim succeeds == page.makes_sense(quantity, year)
   claim if succeeds { is_ready_for(record, year + 1) }
+  claim if succeeds and is_possible(old record, quantity) { is_possible(record, quantity) }
   claim every pages: List<Page> {
     if succeeds and holds_just(old record, pages) { holds_just(record, pages + [page]) }
   }
@@ -109,6 +110,13 @@ fn add_page(edit record: Series, quantity: Quantity, year: Year, page: Page) {
     }
 
     level = entry.value else fail bad_entry(entry, "has no value, not even null")
+    if level is some(value) and value > quantity.max_level {
+      fail bad_entry(
+        entry,
+        "is over {quantity.max_level} {quantity.unit}; use null if it's missing",
+      )
+    }
+
     if not year_start <= entry.time < year_end { fail bad_entry(entry, "is in another year") }
     start = minutes.at(entry.time) else fail bad_entry(entry, "isn't on a whole minute")
     record.add(Reading {
@@ -132,7 +140,8 @@ spec fn Entry.minute(self) -> Int { @time.micros() / 60_000_000 }
 
 spec fn Page.makes_sense(self, quantity: Quantity, year: Int) -> Bool {
   @unit == quantity.unit and every i, entry in @readings {
-    entry.value is not none
+    entry.value is some(level)
+      and (level else 0.0) <= quantity.max_level
       and time.date(entry.time).year == year
       and time.date(entry.time).day_number() == entry.minute().floor_div(24 * 60)
       and entry.time.micros() == entry.minute() * 60_000_000

@@ -63,6 +63,8 @@ test "a page that makes no sense is refused" {
     == "the reading at 1969-06-01T12:00:30.000Z isn't on a whole minute"
   expect problem(page_of(60, [(noon, "1")]).replace("value", "height"))
     == "the reading at 1969-06-01T12:00:00.000Z has no value, not even null"
+  expect problem(page_of(60, [(noon, "99")]))
+    == "the reading at 1969-06-01T12:00:00.000Z is over 30 m; use null if it's missing"
 }
 
 test "a marker such as -999 isn't taken for a calm sea" {
@@ -76,6 +78,22 @@ test "a marker such as 99 or 9999 isn't taken for a storm" {
   years = Years { first: 2020, last: 2020 }
   with Http = web.FakeHttp { replies: [web.reply(200, page)] } {
     expect fetch(quantity, "https://sea.example", years) fails FetchFailed { year: 2020, .. }
+  }
+}
+
+test "the roughest seas on record are accepted, up to 30 m and 15 m/s" {
+  (quantity, value, is_accepted) = each(
+    (Quantity.waves, "19.0", true),
+    (Quantity.waves, "30", true),
+    (Quantity.waves, "30.01", false),
+    (Quantity.currents, "10.3", true),
+    (Quantity.currents, "15", true),
+    (Quantity.currents, "15.01", false),
+  )
+  page = page_of(60, [("2020-06-01T12:00:00Z", value)], quantity.unit)
+  years = Years { first: 2020, last: 2020 }
+  with Http = web.FakeHttp { replies: [web.reply(200, page)] } {
+    expect (fetch(quantity, "https://sea.example", years) succeeds) == is_accepted
   }
 }
 
