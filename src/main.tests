@@ -153,6 +153,15 @@ test "bad input exits with 2" {
   })
 }
 
+test "an address that can't be called exits with 2, and isn't blamed on its server" {
+  with_servers(() => {
+    (name, peer) = each(("WAVES_URL", "waves"), ("CURRENTS_URL", "currents"))
+    path = each("/./site", "/old/../site", "/%2e%2e/site", "/site#2020")
+    result = run_command("{name}={peer_address(peer)}{path} {june}")
+    expect result.exit_code == 2 and result.stdout == "" and result.stderr.contains(name)
+  })
+}
+
 test "a year that the server doesn't have is an error, and not missing data" {
   with_servers(() => {
     set_peer_behavior("waves", Behavior { path: "/site/2021.json", response: :status(404) })
