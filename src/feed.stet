@@ -1,7 +1,7 @@
 // Fetches a record from its server, which has a page of JSON for each year. README.md describes it.
 import json { Json }
 import time { Date, Year }
-import web
+import web { Site }
 import ./calendar { Years }
 import ./minutes { Span }
 import ./series { Level, Reading, Series }
@@ -31,10 +31,10 @@ data Page is Json { unit: Text, interval_minutes: Interval, readings: List<Entry
 // A null value is missing data. No value at all is a mistake, such as a field with another name.
 data Entry is Json { time: Moment, value: Level?? }
 
-pub fn fetch(quantity: Quantity, url: Url, years: Years) -> Series fails FetchFailed {
+pub fn fetch(quantity: Quantity, site: Site, years: Years) -> Series fails FetchFailed {
   // Each year is asked for once, in order.
   claim before fetch_page(from, year) {
-    from == url and year == years.first + fetch_page.calls.size
+    identical(from, site) and year == years.first + fetch_page.calls.size
   }
 
   claim if succeeds { fetched().size == years.last - years.first + 1 }
@@ -52,7 +52,7 @@ pub fn fetch(quantity: Quantity, url: Url, years: Years) -> Series fails FetchFa
   for year in years.first..years.last + 1 {
     invariant fetch_page.calls.size == year - years.first == fetched().size
 
-    page = fetch_page(url, year) catch e { fail FetchFailed { quantity, year, reason: "{e}" } }
+    page = fetch_page(site, year) catch e { fail FetchFailed { quantity, year, reason: "{e}" } }
     add_page(edit record, quantity, year, page) catch e {
       fail FetchFailed { quantity, year, reason: e.reason }
     }
@@ -62,9 +62,9 @@ pub fn fetch(quantity: Quantity, url: Url, years: Years) -> Series fails FetchFa
 }
 
 // Any status but a 2xx fails, even a 404, so that a mistyped address can't pass for missing data.
-fn fetch_page(url: Url, year: Year) -> Page {
+fn fetch_page(site: Site, year: Year) -> Page {
   retry = web.Retry { max_attempts: 4, first_delay: 1s, statuses: [429, 500, 502, 503, 504] }
-  server = web.Client { site: web.site(url), timeout: 2m, retry }
+  server = web.Client { site, timeout: 2m, retry }
   call = web.Request { max_body: max_page_bytes, decompress: true, allow_close_delimited: true }
   server.request("/{year}.json", call).parse_json<Page>()
 }

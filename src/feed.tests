@@ -1,5 +1,7 @@
 import ./helpers { spans }
 
+const buoy = web.site("https://sea.example/buoy")
+
 fn page_of(interval: Int, entries: [(Str, Str)], unit: Str = "m") -> Text {
   readings = entries.map(((at, value)) => "\{\"time\":\"{at}\",\"value\":{value}}").join(",")
   "\{\"unit\":\"{unit}\",\"interval_minutes\":{interval},\"readings\":[{readings}]}"
@@ -9,7 +11,7 @@ fn page_of(interval: Int, entries: [(Str, Str)], unit: Str = "m") -> Text {
 fn fetch_pages(pages: [Text]) -> Series {
   var http = web.FakeHttp { replies: pages.map(page => web.reply(200, page)) }
   with Http = edit http {
-    fetch(:waves, "https://waves.example/buoy", Years { first: 1969, last: 1968 + pages.size })
+    fetch(:waves, buoy, Years { first: 1969, last: 1968 + pages.size })
   }
 }
 
@@ -32,11 +34,11 @@ test "a call is tried four times" {
   page = web.reply(200, page_of(60, []))
   years = Years { first: 2020, last: 2020 }
   with Http = web.FakeHttp { replies: [web.reply(500), web.reply(503), web.reply(429), page] } {
-    expect fetch(:waves, "https://waves.example", years).known_minutes().spans.is_empty()
+    expect fetch(:waves, buoy, years).known_minutes().spans.is_empty()
   }
 
   with Http = web.FakeHttp { replies: List.filled(4, web.reply(503)) + [page] } {
-    expect fetch(:waves, "https://waves.example", years) fails FetchFailed { year: 2020, .. }
+    expect fetch(:waves, buoy, years) fails FetchFailed { year: 2020, .. }
   }
 }
 
@@ -44,11 +46,11 @@ test "a busy server is tried again, but one that refuses isn't" {
   page = web.reply(200, page_of(60, []))
   years = Years { first: 2020, last: 2020 }
   with Http = web.FakeHttp { replies: [web.reply(each(429, 500, 502, 503, 504)), page] } {
-    expect fetch(:waves, "https://waves.example", years) succeeds
+    expect fetch(:waves, buoy, years) succeeds
   }
 
   with Http = web.FakeHttp { replies: [web.reply(each(401, 403, 404)), page] } {
-    expect fetch(:waves, "https://waves.example", years) fails FetchFailed { year: 2020, .. }
+    expect fetch(:waves, buoy, years) fails FetchFailed { year: 2020, .. }
   }
 }
 
@@ -77,7 +79,7 @@ test "a marker such as 99 or 9999 isn't taken for a storm" {
   page = page_of(60, [("2020-06-01T12:00:00Z", marker)], quantity.unit)
   years = Years { first: 2020, last: 2020 }
   with Http = web.FakeHttp { replies: [web.reply(200, page)] } {
-    expect fetch(quantity, "https://sea.example", years) fails FetchFailed { year: 2020, .. }
+    expect fetch(quantity, buoy, years) fails FetchFailed { year: 2020, .. }
   }
 }
 
@@ -93,7 +95,7 @@ test "the roughest seas on record are accepted, up to 30 m and 15 m/s" {
   page = page_of(60, [("2020-06-01T12:00:00Z", value)], quantity.unit)
   years = Years { first: 2020, last: 2020 }
   with Http = web.FakeHttp { replies: [web.reply(200, page)] } {
-    expect (fetch(quantity, "https://sea.example", years) succeeds) == is_accepted
+    expect (fetch(quantity, buoy, years) succeeds) == is_accepted
   }
 }
 
@@ -127,6 +129,6 @@ test "a reading is in its page's year by UTC, even at the ends of the calendar" 
   )
   years = Years { first: year, last: year }
   with Http = web.FakeHttp { replies: [web.reply(200, page_of(60, [(at, "1")]))] } {
-    expect fetch(:waves, "https://waves.example", years) fails FetchFailed { .. }
+    expect fetch(:waves, buoy, years) fails FetchFailed { .. }
   }
 }
