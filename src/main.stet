@@ -9,6 +9,7 @@ import io
 import settings
 import system
 import tasks
+import web { Site }
 import ./calendar { Season, Years }
 import ./export
 import ./feed { Quantity }
@@ -57,35 +58,41 @@ fn check_destination(file: cli.File, job_file: cli.File) {
   }
 }
 
-fn server_urls() -> (Url, Url) {
+fn server_sites() -> (Site, Site) {
   urls = (settings.url("WAVES_URL"), settings.url("CURRENTS_URL")) catch e {
     fail Failure { problem: :bad_input, message: "{e}" }
   }
 
   (some(waves), some(currents)) = urls
     else fail Failure { problem: :bad_input, message: "set both WAVES_URL and CURRENTS_URL" }
-  (waves, currents)
+  (site_at(waves, "WAVES_URL"), site_at(currents, "CURRENTS_URL"))
+}
+
+fn site_at(url: Url, setting: LogLine) -> Site {
+  web.site(url) catch e {
+    fail Failure { problem: :bad_input, message: "{setting}: {e}" }
+  }
 }
 
 // Says whether the record is what a fetch of this quantity and these years returned.
-spec fn was_fetched(record: Series, quantity: Quantity, url: Url, years: Years) -> Bool {
+spec fn was_fetched(record: Series, quantity: Quantity, site: Site, years: Years) -> Bool {
   any feed.fetch(asked, from, span) returned got {
-    asked == quantity and from == url and span == years and identical(got, record)
+    asked == quantity and identical(from, site) and span == years and identical(got, record)
   }
 }
 
 fn fetch_sea(years: Years) -> Sea {
   claim if succeeds {
-    any server_urls() returned urls {
-      was_fetched(result.waves, :waves, urls.0, years)
-        and was_fetched(result.currents, :currents, urls.1, years)
+    any server_sites() returned sites {
+      was_fetched(result.waves, :waves, sites.0, years)
+        and was_fetched(result.currents, :currents, sites.1, years)
     }
   }
 
-  (waves_url, currents_url) = server_urls()
+  (waves_site, currents_site) = server_sites()
   (waves, currents) = tasks.all(
-    () => feed.fetch(:waves, waves_url, years),
-    () => feed.fetch(:currents, currents_url, years),
+    () => feed.fetch(:waves, waves_site, years),
+    () => feed.fetch(:currents, currents_site, years),
   ) catch e {
     fail Failure { problem: :server_failed, message: "{e}" }
   }
