@@ -1,6 +1,6 @@
 #!/usr/bin/env python3
 # Tests what only real sockets and files show of the built program, $PROGRAM: the largest page, other
-# ways to send a page, and a report that can't be written.
+# ways to send a page or take the CSV, and a report that can't be written.
 import gzip
 import http.server
 import json
@@ -47,13 +47,15 @@ threading.Thread(target=server.serve_forever, daemon=True).start()
 pathlib.Path("job.csv").write_text("task,minutes,max_wave_m,max_current_m_s,can_pause\nWeld,60,1.5,0.5,no\n")
 
 
-def run(waves, stdout=subprocess.PIPE):
+def run(waves, stdout=subprocess.PIPE, csv_fd=None):
     """Runs the program, with these headers and this body as the page of waves."""
     server.waves = waves
     url = f"http://127.0.0.1:{server.server_port}"
     env = {**os.environ, "WAVES_URL": f"{url}/waves", "CURRENTS_URL": f"{url}/currents"}
     command = [os.environ["PROGRAM"], "job.csv", "--years", "2020..2020", "--season", "06-01..06-01"]
-    return subprocess.run(command, env=env, stdout=stdout, stderr=subprocess.PIPE, text=True)
+    fds = [] if csv_fd is None else [csv_fd]
+    command += [f"--csv=/dev/fd/{fd}" for fd in fds]
+    return subprocess.run(command, env=env, stdout=stdout, stderr=subprocess.PIPE, text=True, pass_fds=fds)
 
 
 plain = run(sized(page("m")))
@@ -75,3 +77,16 @@ reader, writer = os.pipe()
 os.close(reader)
 result = run(sized(page("m")), stdout=writer)
 assert result.returncode == 4 and result.stderr.startswith("days-lost: the report is incomplete: "), result
+
+# The CSV may go down a pipe, as with `--csv >(gzip > replays.gz)`.
+reader, writer = os.pipe()
+result = run(sized(page("m")), csv_fd=writer)
+os.close(writer)
+assert (result.returncode, result.stdout) == (0, plain.stdout), result
+assert os.read(reader, 4096).decode().splitlines()[1:] == ["2020-06-01,finished,60,60,0,0"]
+
+# A file that the shell opened to add to, as with `--csv /dev/fd/3 3>> all.csv`, isn't wiped.
+pathlib.Path("all.csv").write_text("earlier\n")
+with open("all.csv", "a") as kept:
+    result = run(sized(page("m")), csv_fd=kept.fileno())
+assert (result.returncode, pathlib.Path("all.csv").read_text()) == (4, "earlier\n"), result
