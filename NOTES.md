@@ -40,4 +40,5 @@
 - The report warns if any unfinished replay had already lasted as long as the bad year.
 - Each page is tried up to four times, for two minutes each, and may be up to 135 MB, which is 256
   bytes for each minute of a year. Redirects aren't followed.
-- `--csv` replaces its file, unless that's the job file.
+- `--csv` replaces its file, unless that's the job file. It may also name a pipe. It refuses a
+  descriptor such as /dev/fd/3 whose file isn't empty.

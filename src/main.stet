@@ -115,6 +115,15 @@ spec fn are_as_asked(options: Options, job_tasks: [Task], all: [Trial]) -> Bool 
     }
 }
 
+// The user names this file, so it may be a pipe.
+fn save(file: cli.File, text: Str) {
+  claim never uses files except [io.save_or_print]
+  claim never uses Stdout except [io.save_or_print]
+  claim if succeeds { io.save_or_print returned _ }
+
+  io.save_or_print(file.path(), add => add(text))
+}
+
 fn run(options: Options) {
   // The report and the CSV are made from those replays, so there's neither if a server fails.
   claim before report.summary(listed, season, all) {
@@ -126,18 +135,18 @@ fn run(options: Options) {
   }
 
   // Nothing else is printed or saved, and a run that succeeds has written what was asked for.
-  claim never uses Stdout except [io.write_stdout]
-  claim never uses files except [files.read, io.save]
+  claim never uses Stdout except [io.write_stdout, save]
+  claim never uses files except [files.read, save]
   claim before io.write_stdout(bytes) {
     any report.summary(_, _, _) returned text { bytes == text.bytes }
   }
 
-  claim before io.save(_, bytes, _) {
-    any export.to_csv(_, _) returned text { bytes == text.bytes }
+  claim before save(_, saved) {
+    any export.to_csv(_, _) returned text { saved == text }
   }
 
   claim if succeeds {
-    io.write_stdout returned _ and (options.csv is none or io.save returned _)
+    io.write_stdout returned _ and (options.csv is none or save returned _)
   }
 
   job_tasks = read_job(options.job_file)
@@ -150,7 +159,7 @@ fn run(options: Options) {
 
   all = trials.run(Plan.new(job_tasks, fetch_sea(options.years)), dates)
   if options.csv is some(file) {
-    io.save(file.path(), export.to_csv(all, job_tasks.size)) catch e {
+    save(file, export.to_csv(all, job_tasks.size)) catch e {
       fail Failure { problem: :output_lost, message: "can't save the replays: {e}" }
     }
   }
