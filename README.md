@@ -116,7 +116,7 @@ libraries, or running out of memory.
 
 The tests include failing servers, and compare each replay and each line of the report with a
 separate model, over 30 years. The only servers that have been tried are the demo's, static files
-and fakes, and none of them used HTTPS.
+and fakes, over HTTP and HTTPS.
 
 ## What's checked at run time
 The table of durations is only made if some replay finished. It checks that again, and would panic

@@ -1,11 +1,12 @@
 #!/usr/bin/env python3
-# Tests what only real sockets and files show of the built program, $PROGRAM: the largest page, other
-# ways to send a page or take the CSV, and a report that can't be written.
+# Tests what only real sockets and files show of the built program, $PROGRAM: the largest page, HTTPS,
+# other ways to send a page or take the CSV, and a report that can't be written. It needs openssl.
 import gzip
 import http.server
 import json
 import os
 import pathlib
+import ssl
 import subprocess
 import threading
 
@@ -42,16 +43,37 @@ class Handler(http.server.BaseHTTPRequestHandler):
         pass
 
 
-server = http.server.ThreadingHTTPServer(("127.0.0.1", 0), Handler)
-threading.Thread(target=server.serve_forever, daemon=True).start()
+def serve(tls=None):
+    server = http.server.ThreadingHTTPServer(("127.0.0.1", 0), Handler)
+    if tls:
+        server.socket = tls.wrap_socket(server.socket, server_side=True)
+    server.url = f"{'https' if tls else 'http'}://127.0.0.1:{server.server_port}"
+    threading.Thread(target=server.serve_forever, daemon=True).start()
+    return server
+
+
+def new_tls():
+    """Makes a root certificate in root.pem, and returns a server's context that it has signed."""
+    request = "openssl req -x509 -days 1 -nodes -newkey ec -pkeyopt ec_paramgen_curve:P-256"
+    for options in [
+        "-subj /CN=root -keyout root.key -out root.pem",
+        "-subj /CN=server -keyout server.key -out server.pem -CA root.pem -CAkey root.key"
+        " -addext subjectAltName=IP:127.0.0.1 -addext basicConstraints=CA:FALSE",
+    ]:
+        subprocess.run(f"{request} {options}".split(), check=True, capture_output=True)
+    tls = ssl.SSLContext(ssl.PROTOCOL_TLS_SERVER)
+    tls.load_cert_chain("server.pem", "server.key")
+    return tls
+
+
+plain_server = serve()
 pathlib.Path("job.csv").write_text("task,minutes,max_wave_m,max_current_m_s,can_pause\nWeld,60,1.5,0.5,no\n")
 
 
-def run(waves, stdout=subprocess.PIPE, csv_fd=None):
+def run(waves, stdout=subprocess.PIPE, csv_fd=None, server=plain_server):
     """Runs the program, with these headers and this body as the page of waves."""
     server.waves = waves
-    url = f"http://127.0.0.1:{server.server_port}"
-    env = {**os.environ, "WAVES_URL": f"{url}/waves", "CURRENTS_URL": f"{url}/currents"}
+    env = {**os.environ, "WAVES_URL": f"{server.url}/waves", "CURRENTS_URL": f"{server.url}/currents"}
     command = [os.environ["PROGRAM"], "job.csv", "--years", "2020..2020", "--season", "06-01..06-01"]
     fds = [] if csv_fd is None else [csv_fd]
     command += [f"--csv=/dev/fd/{fd}" for fd in fds]
@@ -90,3 +112,18 @@ pathlib.Path("all.csv").write_text("earlier\n")
 with open("all.csv", "a") as kept:
     result = run(sized(page("m")), csv_fd=kept.fileno())
 assert (result.returncode, pathlib.Path("all.csv").read_text()) == (4, "earlier\n"), result
+
+# An HTTPS server is refused until its root is trusted.
+secure_server = serve(new_tls())
+result = run(sized(page("m")), server=secure_server)
+assert (result.returncode, result.stdout) == (3, "") and "isn't trusted" in result.stderr, result
+os.environ["SSL_CERT_FILE"] = os.path.abspath("root.pem")
+
+# Python's server closes without TLS's close_notify, so only the JSON shows that a page is whole.
+for waves, expected in [
+    (sized(page("m")), (0, plain.stdout)),
+    (({}, page("m")), (0, plain.stdout)),
+    (({}, page("m")[:-1]), (3, "")),
+]:
+    result = run(waves, server=secure_server)
+    assert (result.returncode, result.stdout) == expected, result
