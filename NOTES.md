@@ -6,7 +6,13 @@
 - **What is a "bad year"?** It's taken as P90: the duration that nine in ten finished replays kept
   within. "Typical" is P50. The report also lists each season, for a reader who means the worst one.
 - **What is the sea doing between two readings?** A reading is taken to hold until the next is due.
-  Nothing is interpolated, so a peak of the tide that falls between two readings isn't seen.
+  Nothing is interpolated, so a peak of the tide that falls between two readings isn't seen. That
+  can make a quote too low: the demo's bad year is 11 vessel days with a current every minute, and 9
+  with one an hour. The cautious choice is to take the worse of the readings on either side.
+- **Should a short gap stop a replay?** Any gap does, so scattered gaps leave mostly the quick
+  replays. With hourly waves, losing one reading in a hundred takes the demo's bad year from 13
+  vessel days to 7 or 8, and the report only warns that it may be too low. Short gaps could be
+  bridged, or the figures withheld when many replays are cut off.
 - **What should a marker for missing data do?** A value over 30 m or 15 m/s is more than any sea has
   reached, so its page is refused, as it is for a negative one. It could count as missing instead,
   but then so would most of a record that's in centimetres.
@@ -29,6 +35,8 @@
 - A replay stops at the first minute that either record lacks, however short the gap, and even if
   the other record shows that it would have been waiting. One that starts in a gap, or before the
   record begins, has run into missing data after 0 minutes.
+- The record ends with the last minute that both servers measured. Nulls after that count as the
+  end of the record, even a whole year of them.
 - The season limits only the starting dates. A replay may run past its last day, but nothing is
   fetched beyond `--years`.
 - A season that runs over the new year takes all of its dates in those years, so its first and last
@@ -39,6 +47,7 @@
 - If replays tie for worst, the report names the earliest date.
 - The report warns if any unfinished replay had already lasted as long as the bad year.
 - Each page is tried up to four times, for two minutes each, and may be up to 135 MB, which is 256
-  bytes for each minute of a year. Redirects aren't followed.
+  bytes for each minute of a year. Redirects aren't followed. A page that's cut short is tried
+  again, unless it came with neither a length nor chunks.
 - `--csv` replaces its file, unless that's the job file. It may also name a pipe. It refuses a
   descriptor such as /dev/fd/3 whose file isn't empty.

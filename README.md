@@ -61,7 +61,8 @@ on for each year, so a folder of static files will do.
   over 30 m or 15 m/s.
 - Times are on whole minutes, in order, and in the page's year by UTC.
 - A reading holds for `interval_minutes`, or until the next one if that comes sooner. The interval
-  may differ between the servers, and between years.
+  may differ between the servers, and between years. Limits are checked against those readings
+  alone, so currents that are an hour or more apart can make the job look shorter than it is.
 - Missing data is a null, or a reading that's left out. A marker such as -999, 99 or 9999 is refused,
   but one that a sea could have, such as 0 or 9.99, is taken for a measurement. A year with no data
   has an empty list, since a 404 is an error.
@@ -112,7 +113,7 @@ libraries, or running out of memory.
 - Which figure goes on which line of the report or in which column of the CSV, and how it's written.
   That includes what's divided for a mean or a share, and grouping the replays into seasons.
 - The report's counts of unfinished replays, and its warning about the bad year.
-- The exit codes, and that `--csv` won't overwrite the job.
+- The exit codes, saving the CSV, and that `--csv` won't overwrite the job.
 
 The tests include failing servers, and compare each replay and each line of the report with a
 separate model, over 30 years. The only servers that have been tried are the demo's, static files
