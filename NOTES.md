@@ -22,8 +22,7 @@ None.
 - A level that equals a limit is within it.
 - A wait is charged to the task that's next or under way. That includes calm minutes that are too
   few for a task that can't pause.
-- If the next reading has a value, and comes by the end of this one's interval, all of this one's
-  minutes have the higher of the two measured values. A raised value isn't passed further back.
+- A reading is raised only to the next one's measured value, and never to what that was raised to.
 - `--bridge-waves` bridges a run of missing wave minutes that's no longer than it says, and has a
   measured reading on each side. The gap and the reading before it have the higher of the two values.
 - A gap begins when the interval of the reading before it is over, or at a null that comes sooner.

@@ -14,17 +14,17 @@ The demo's servers make their records up, and stop after ten minutes.
 
 The report begins like this, and goes on to each season and the replays that didn't finish.
 
-    Replayed the job from 915 starting dates, and 912 finished.
+    Replayed the job from 915 starting dates, and 899 finished.
 
     Finished replays            Duration  Vessel days
     No waiting                1d 14h 00m            2
-    Typical (P50)             4d 11h 00m            5
-    Bad year (P90)            9d 18h 00m           10
-    Worst (from 2021-09-08)  24d 14h 00m           25
+    Typical (P50)             5d 17h 00m            6
+    Bad year (P90)           11d 15h 20m           12
+    Worst (from 2021-09-07)  25d 14h 00m           26
 
     Waiting for task                 Mean wait  Share
-    3: Lower and seal the habitat   1d 14h 36m    44%
-    2: Clean and inspect the brace  0d 19h 43m    22%
+    3: Lower and seal the habitat   2d 08h 15m    49%
+    2: Clean and inspect the brace  1d 02h 22m    23%
 
 Half of the finished replays kept within P50, and nine in ten within P90. Vessel days are rounded
 up. A replay that runs into missing data or the end of the record is in none of these figures. Long
@@ -60,9 +60,11 @@ on for each year, so a folder of static files will do.
 - The unit is `m` for significant wave height, and `m/s` for current speed. No value is negative, or
   over 30 m or 15 m/s.
 - Times are on whole minutes, in order, and in the page's year by UTC.
-- A reading holds for `interval_minutes`, or until the next one if that comes sooner. The interval
-  may differ between the servers, and between years. Limits are checked against those readings
-  alone, so currents that are an hour or more apart can make the job look shorter than it is.
+- A reading covers `interval_minutes`, or the time until the next one if that comes sooner. The
+  interval may differ between the servers, and between years.
+- If the next reading has a value and comes by the end of that interval, every minute that a reading
+  covers is taken at the higher of the two values. Otherwise it holds its own. This errs high, more
+  so for coarse records, and still can't see a peak above both readings.
 - Missing data is a null, or a reading that's left out. A marker such as -999, 99 or 9999 is refused,
   but one that a sea could have, such as 0 or 9.99, is taken for a measurement. A year with no data
   has an empty list, since a 404 is an error.

@@ -27,7 +27,7 @@ test "years are joined, though their intervals differ" {
     page_of(30, []),
   ])
   expect record.known_minutes().spans == spans([(-60, 60), (120, 150)])
-  expect record.minutes_within(1.0).spans == spans([(-60, 30), (120, 150)])
+  expect record.minutes_within(1.0).spans == spans([(120, 150)])
 }
 
 test "a call is tried four times" {

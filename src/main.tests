@@ -10,13 +10,17 @@ with scenarios
 
 // ## The fake servers
 
-// They have records for June 1 to 4, in 2020 and 2021. The tide is slack for two hours in every
-// six. The sea is calm, apart from a storm on June 2, 2021, and a buoy that's silent on June 3,
-// 2020.
-shared type Servers {}
+// They have records for June 1 to 4, in 2020 and 2021. Two of every three currents are slack, so
+// the tide is taken as slack for two hours in every six. The sea is calm, apart from a storm on
+// June 2, 2021, and a buoy that's silent on June 3, 2020. A test can replace a page.
+shared type Servers { pages: Map<Text, Text> = Map() }
 
 Servers is Peers {
   fn respond(edit self, request: PeerRequest) -> FakeResponse {
+    if @pages.get("{request.peer}/{request.route.join("/")}") is some(body) {
+      return FakeResponse { body }
+    }
+
     year = match request.route {
       ["GET", "site" | "moved", "2020.json"] => 2020
       ["GET", "site", "2021.json"] => 2021
@@ -24,7 +28,7 @@ Servers is Peers {
     }
 
     if request.peer == "currents" {
-      return page(year, "m/s", 2, hour => if hour % 6 == 0 { "0.25" } else { "1.1" })
+      return page(year, "m/s", 2, hour => if hour % 6 < 4 { "0.25" } else { "1.1" })
     }
 
     page(year, "m", 3, hour => match (year, 1 + hour / 24) {
@@ -227,5 +231,74 @@ test "nonsense from a server leaves an earlier CSV as it was, and a good run rep
     set_peer(peer, :ok)
     expect run_command("{june} --csv out.csv") == CommandResult { stdout: june_report }
     expect read_file("out.csv") is some(saved) and saved.starts_with("start_date,")
+  })
+}
+
+// ## Records that a test writes out
+
+const june_first = "2021-06-01T00:00:00Z"
+const one_date = "--years 2021..2021 --season 06-01..06-01"
+
+// Has a server send these values, one each interval. A dash is a reading that's left out.
+fn serve(peer: Str, values: Str, start: Str = june_first, interval: Int = 60) {
+  first = time.parse(start) else panic("the start is a time")
+  var readings = List<Text>()
+  for i, value in values.words().list() {
+    at = first + 1m * (i * interval)
+    if value != "-" { readings.push("\{\"time\":\"{at}\",\"value\":{value}}") }
+  }
+
+  unit = if peer == "waves" { "m" } else { "m/s" }
+  head = json.object().put("unit", unit).put("interval_minutes", interval)
+  Peers.pages["{peer}/GET/site/{time.date(first).year}.json"] =
+    head.raw_list("readings", readings).finish()
+}
+
+fn serve_calm_june() {
+  serve("waves", "1.0 ".repeat(30 * 24))
+  serve("currents", "0.1 ".repeat(30 * 24))
+}
+
+fn run_weld(minutes: Int, options: Str = one_date, can_pause: Str = "no") -> CommandResult {
+  write_file("weld.csv", "{header}Weld,{minutes},1.5,0.5,{can_pause}\n")
+  run_command("weld.csv {options} --csv out.csv")
+}
+
+// Returns the first replay's date and outcome, and its duration, working and waiting minutes.
+fn first_replay() -> Text {
+  saved = read_file("out.csv") else panic("the CSV was saved")
+  saved.lines()[1].cut_last(',').0
+}
+
+test "a slack reading doesn't hold while the tide builds" {
+  with_servers(() => {
+    serve_calm_june()
+    serve("currents", "0.2 0.4 0.9 0.5 0.3 0.2 0.9")
+    expect run_weld(120).exit_code == 0
+    expect first_replay() == "2021-06-01,finished,300,120,180"
+    expect run_weld(120, can_pause: "yes").exit_code == 0
+    expect first_replay() == "2021-06-01,finished,240,120,120"
+  })
+}
+
+const new_years_eve = "--years 2020..2021 --season 12-31..12-31"
+
+// The waves have one reading for December 31, 2020, and then these hourly ones.
+fn serve_new_year(waves: Str) {
+  serve("waves", "1.0", "2020-12-31T00:00:00Z", interval: 1440)
+  serve("waves", waves, "2021-01-01T00:00:00Z")
+  serve("currents", "0.1 ".repeat(24), "2020-12-31T00:00:00Z")
+  serve("currents", "0.1 ".repeat(24), "2021-01-01T00:00:00Z")
+}
+
+test "the first reading of a year raises the last of the year before, unless it's null" {
+  with_servers(() => {
+    serve_new_year("2.0 1.0")
+    expect run_weld(60, new_years_eve).exit_code == 0
+    expect first_replay() == "2020-12-31,finished,1560,60,1500"
+
+    serve_new_year("null 1.0")
+    expect run_weld(60, new_years_eve).exit_code == 0
+    expect first_replay() == "2020-12-31,finished,60,60,0"
   })
 }

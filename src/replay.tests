@@ -3,14 +3,14 @@ import ./series { Level }
 
 // ## Examples
 
-// Waves come hourly, and the tide is slack for the first 40 minutes of each hour.
+// Waves come hourly, and the tide is taken as slack for the first 40 minutes of each hour.
 fn plan_for(waves: [Level?]) -> Plan {
-  currents = List<Level?>.filled_by(30, i => if i % 3 == 2 { 0.9 } else { 0.2 })
+  currents = List<Level?>.filled_by(60, i => if i % 6 == 5 { 0.9 } else { 0.2 })
   tasks = [
     task_of("Clean", 50, 2.0, 0.5, can_pause: true),
     task_of("Weld", 35, 1.0, 0.5, can_pause: false),
   ]
-  Plan.new(tasks, Sea { waves: series_of(60, waves), currents: series_of(20, currents) })
+  Plan.new(tasks, Sea { waves: series_of(60, waves), currents: series_of(10, currents) })
 }
 
 fn totals(replay: Replay) -> (Ending, Int, Int) { (replay.ending, replay.working, replay.waiting) }
@@ -57,7 +57,9 @@ fn level_of(step: Step) -> Level? {
 
 fn Record.level_at(self, minute: Int) -> Level? {
   if minute < @start { return none }
-  level_of(try @steps.get((minute - @start) / @interval))
+  position = (minute - @start) / @interval
+  level = try level_of(try @steps.get(position))
+  max(level, level_of(@steps.get(position + 1) else 11) else level)
 }
 
 fn model(waves: Record, currents: Record, works: [Work], start: Int) -> (Ending, Int, Int) {

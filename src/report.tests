@@ -71,7 +71,8 @@ test "the warning goes by the bad year, and not by the typical or the worst repl
 }
 
 test "if two replays tie for worst, the earlier date is named" {
-  expect weld_report([0.5, 2.0, 0.5, 2.0, 0.5]).contains("Worst (from 1970-01-02)  1d 01h 00m")
+  expect weld_report([0.5, 0.5, 2.0, 0.5, 0.5, 2.0, 0.5])
+    .contains("Worst (from 1970-01-02)  2d 01h 00m")
 }
 
 test "the worst replay is one that finished" {

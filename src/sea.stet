@@ -12,7 +12,7 @@ pub spec fn Sea.is_recorded(self, minute: Int) -> Bool {
 }
 
 pub spec fn Sea.is_within(self, limits: Limits, minute: Int) -> Bool {
-  @waves.is_within(limits.wave, minute) and @currents.is_within(limits.current, minute)
+  @waves.is_taken_within(limits.wave, minute) and @currents.is_taken_within(limits.current, minute)
 }
 
 pub fn Sea.recorded_minutes(self) -> MinuteSet {

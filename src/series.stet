@@ -7,6 +7,8 @@ pub type Level = F64 where it >= 0.0, "must be 0 or more"
 // A level and the minutes that it holds for. The level is none if the instrument gave nothing.
 pub data Reading { span: Span, level: Level? }
 
+spec fn Reading.is_within(self, limit: Level) -> Bool { @level is some(level) and level <= limit }
+
 pub type Series { readings: List<Reading> = [] }
   // The readings are in order, and no minute has two.
   claim every i in 0..@readings.size {
@@ -42,6 +44,23 @@ pub spec fn Series.is_within(self, limit: Level, minute: Int) -> Bool {
 pub spec fn Series.has_level(self, minute: Int, level: Level?) -> Bool {
   @is_known(minute) == (level is not none) and every limit: Level {
     @is_within(limit, minute) == (level is some(value) and value <= limit)
+  }
+}
+
+// Says whether both readings were measured, and the second comes as soon as the first is over.
+spec fn are_joined(earlier: Reading, later: Reading) -> Bool {
+  earlier.level is not none and later.level is not none and earlier.span.end == later.span.start
+}
+
+// Says whether the replays take this minute to be within the limit. From one reading until the next
+// that it's joined to, both of them have to be.
+pub spec fn Series.is_taken_within(self, limit: Level, minute: Int) -> Bool {
+  @is_within(limit, minute) and every earlier in @readings {
+    every later in @readings {
+      if are_joined(earlier, later) and earlier.span.start <= minute < later.span.start {
+        earlier.is_within(limit) and later.is_within(limit)
+      }
+    }
   }
 }
 
@@ -91,12 +110,30 @@ pub fn Series.known_minutes(self) -> MinuteSet {
 }
 
 pub fn Series.minutes_within(self, limit: Level) -> MinuteSet {
-  claim every minute: Int { result.has(minute) == @is_within(limit, minute) }
+  claim every minute: Int { result.has(minute) == @is_taken_within(limit, minute) }
 
   var within = MinuteSet.new()
-  for reading in @readings {
-    if reading.level is some(level) and level <= limit { within.append(reading.span) }
+  for position, reading in @readings {
+    if not (reading.level is some(level) and level <= limit) { continue }
+
+    if @joined_to(position) is some(next) {
+      if next.level is some(next_level) and next_level <= limit { within.append(reading.span) }
+    } else {
+      within.append(reading.span)
+    }
   }
 
   within
+}
+
+// Returns the next reading, if it was measured and comes as soon as this one is over.
+fn Series.joined_to(self, position: Size) -> Reading? {
+  proved require position < @readings.size
+
+  next = try @readings.get(position + 1)
+  if next.level is not none and next.span.start == @readings[position].span.end {
+    next
+  } else {
+    none
+  }
 }

@@ -1,7 +1,20 @@
 import ./helpers { series_of, spans }
 
 test "a level that equals the limit is within it" {
-  expect series_of(10, [1.5, 1.51, 1.49]).minutes_within(1.5).spans == spans([(0, 10), (20, 30)])
+  expect series_of(10, [1.5, 1.5, 1.51, 1.49]).minutes_within(1.5).spans
+    == spans([(0, 10), (30, 40)])
+}
+
+test "a reading has the higher of its own value and the next one's, and no later one's" {
+  expect series_of(10, [1.0, 1.0, 1.0, 3.0, 1.0]).minutes_within(2.0).spans
+    == spans([(0, 20), (40, 50)])
+}
+
+test "a reading holds its own value if the next is null, late or absent" {
+  var record = series_of(10, [1.0, none, 3.0, 1.0])
+  record.add(Reading { span: Span { start: 41, end: 50 }, level: 3.0 })
+  record.add(Reading { span: Span { start: 50, end: 60 }, level: 1.0 })
+  expect record.minutes_within(2.0).spans == spans([(0, 10), (30, 40), (50, 60)])
 }
 
 test "a null and an absent reading are both missing" {
@@ -13,7 +26,7 @@ test "a null and an absent reading are both missing" {
 test "a reading that comes early cuts the one before it short" {
   var record = series_of(180, [1.0])
   record.add(Reading { span: Span { start: 30, end: 60 }, level: 3.0 })
-  expect record.minutes_within(2.0).spans == spans([(0, 30)])
+  expect record.minutes_within(2.0).spans.is_empty()
   expect record.known_minutes().spans == spans([(0, 60)])
 }
 

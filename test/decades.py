@@ -23,6 +23,14 @@ TASKS = list(csv.DictReader((DEMO / "job.csv").read_text().splitlines()))
 Replay = collections.namedtuple("Replay", "date outcome duration working waits")
 
 
+def taken(values):
+    """Returns the value that each reading's minutes are taken to have."""
+    return [
+        value if None in (value, following) else max(value, following)
+        for value, following in zip(values, values[1:] + [None])
+    ]
+
+
 def flags(values, interval, limit):
     """Returns a byte for each minute, which is 1 if it has a value within the limit."""
     return b"".join(
@@ -125,8 +133,8 @@ def check(years, wave_interval, current_interval, season="01-01..12-31"):
     command = [os.environ["PROGRAM"], DEMO / "job.csv", "--years", f"{years[0]}..{years[-1]}", "--season", season, "--csv", "out.csv"]
     report = subprocess.run(command, env={**os.environ, **urls}, check=True, stdout=subprocess.PIPE, text=True).stdout
 
-    waves = [value for year in years for _, value in servers.waves(year, wave_interval)]
-    currents = [value for year in years for _, value in servers.currents(year, current_interval)]
+    waves = taken([value for year in years for _, value in servers.waves(year, wave_interval)])
+    currents = taken([value for year in years for _, value in servers.currents(year, current_interval)])
 
     def within(wave, current):
         return both(flags(waves, wave_interval, wave), flags(currents, current_interval, current))
