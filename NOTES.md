@@ -23,8 +23,6 @@ None.
 - A wait is charged to the task that's next or under way. That includes calm minutes that are too
   few for a task that can't pause.
 - A reading is raised only to the next one's measured value, and never to what that was raised to.
-- `--bridge-waves` bridges a run of missing wave minutes that's no longer than it says, and has a
-  measured reading on each side. The gap and the reading before it have the higher of the two values.
 - A gap begins when the interval of the reading before it is over, or at a null that comes sooner.
 - A replay stops at the first minute that either record lacks and that isn't bridged, even if the
   other record shows that it would have been waiting. One that starts in such a minute, or before

@@ -33,6 +33,12 @@ replays are the likeliest to be cut off, so if many are, the figures are too hop
 `--season` is the whole year if it's left out, and may run over the new year, as in `11-01..02-29`.
 `--csv` saves a row for each starting date, with its outcome and its working and waiting minutes.
 
+`--bridge-waves MINUTES`, from 0 to 360, bridges each gap in the waves that's no longer than that
+and has a measured reading on each side. The gap, and the reading before it, are taken at the higher
+of those two values, and then count as recorded. A longer gap stays missing in full. Nothing is
+bridged if the option is left out. Currents are never bridged, since a whole tide can run between
+two slack readings.
+
 | Exit code | Meaning |
 |-|-|
 | 0 | The report was printed |

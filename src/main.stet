@@ -1,4 +1,4 @@
-// days-lost JOB --years 2015..2024 [--season 04-01..09-30] [--csv FILE]
+// days-lost JOB --years 2015..2024 [--season 04-01..09-30] [--bridge-waves MINUTES] [--csv FILE]
 //
 // Fetches wave and current records from WAVES_URL and CURRENTS_URL, replays the job from each date
 // of the season, and prints a report.
@@ -17,7 +17,7 @@ import ./job { Task }
 import ./replay { Plan }
 import ./report
 import ./sea { Sea }
-import ./series { Series }
+import ./series { MaxGap, Series }
 import ./trials { Trial }
 
 // Replays a job through years of wave and current records, from WAVES_URL and CURRENTS_URL.
@@ -25,11 +25,15 @@ data Options {
   job_file: cli.File,                  // a CSV file with a row for each task
   years: Years,                        // the years to fetch, as in 2015..2024
   season: Season = calendar.all_year,  // the dates to start from, as in 04-01..09-30
+  bridge_waves: MaxGap = 0,            // the longest gap in the waves to bridge, from 0 to 360
   csv: cli.File?,                      // where to save a row for each starting date
 }
 
 Options is cli.Cli {
-  job_file as "JOB", years as "--years YEARS", season as "--season DAYS"
+  job_file as "JOB",
+  years as "--years YEARS",
+  season as "--season DAYS",
+  bridge_waves as "--bridge-waves MINUTES"
 }
 
 table Problem      | exit_code: u8 {
@@ -81,7 +85,7 @@ spec fn was_fetched(record: Series, quantity: Quantity, site: Site, years: Years
   }
 }
 
-fn fetch_sea(years: Years) -> Sea {
+fn fetch_sea(years: Years, max_wave_gap: MaxGap) -> Sea {
   claim if succeeds {
     any server_sites() returned sites {
       was_fetched(result.waves, :waves, sites.0, years)
@@ -97,7 +101,7 @@ fn fetch_sea(years: Years) -> Sea {
     fail Failure { problem: :server_failed, message: "{e}" }
   }
 
-  Sea { waves, currents }
+  Sea { waves, currents, max_wave_gap }
 }
 
 // Says whether these are the replays of the job that was read, through the records that were
@@ -107,8 +111,9 @@ spec fn are_as_asked(options: Options, job_tasks: [Task], all: [Trial]) -> Bool 
   (any read_job(file) returned got {
     identical(file, options.job_file) and identical(got, job_tasks)
   })
-    and any fetch_sea(years) returned sea {
+    and any fetch_sea(years, _) returned sea {
       years == options.years
+        and sea.max_wave_gap == options.bridge_waves
         and any Plan.new(_, _) returned plan {
           plan.is_for(job_tasks, sea) and trials.are_replays_of(all, plan, dates)
         }
@@ -157,7 +162,7 @@ fn run(options: Options) {
     fail Failure { problem: :bad_input, message: "those years have no date in that season" }
   }
 
-  all = trials.run(Plan.new(job_tasks, fetch_sea(options.years)), dates)
+  all = trials.run(Plan.new(job_tasks, fetch_sea(options.years, options.bridge_waves)), dates)
   if options.csv is some(file) {
     save(file, export.to_csv(all, job_tasks.size)) catch e {
       fail Failure { problem: :output_lost, message: "can't save the replays: {e}" }

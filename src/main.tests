@@ -302,3 +302,51 @@ test "the first reading of a year raises the last of the year before, unless it'
     expect first_replay() == "2020-12-31,finished,60,60,0"
   })
 }
+
+test "a gap in the waves stops a replay, unless it's short enough to bridge" {
+  with_servers(() => {
+    serve_calm_june()
+    serve("waves", "1.0 1.2 null - 1.4 1.0 1.0")
+    for option in ["", "--bridge-waves 0", "--bridge-waves 119"] {
+      expect run_weld(300, "{one_date} {option}").exit_code == 1
+      expect first_replay() == "2021-06-01,missing_data,120,0,120"
+    }
+
+    expect run_weld(300, "{one_date} --bridge-waves 120").exit_code == 0
+    expect first_replay() == "2021-06-01,finished,300,300,0"
+
+    serve("waves", "1.0 1.2 null - 1.6 1.0 1.0")
+    expect run_weld(120, "{one_date} --bridge-waves 120", can_pause: "yes").exit_code == 0
+    expect first_replay() == "2021-06-01,finished,360,120,240"
+  })
+}
+
+test "a gap in the currents is never bridged" {
+  with_servers(() => {
+    serve_calm_june()
+    serve("currents", "0.1 0.1 null - 0.1 0.1 0.1")
+    option = each("", "--bridge-waves 120", "--bridge-waves 360")
+    expect run_weld(300, "{one_date} {option}").exit_code == 1
+    expect first_replay() == "2021-06-01,missing_data,120,0,120"
+  })
+}
+
+test "a gap that crosses the new year is one gap" {
+  with_servers(() => {
+    serve_new_year("null 1.0 1.0")
+    serve("waves", "1.0 ".repeat(23), "2020-12-31T00:00:00Z")
+    expect run_weld(1500, "{new_years_eve} --bridge-waves 119").exit_code == 1
+    expect first_replay() == "2020-12-31,missing_data,1380,0,1380"
+    expect run_weld(1500, "{new_years_eve} --bridge-waves 120").exit_code == 0
+    expect first_replay() == "2020-12-31,finished,1500,1500,0"
+  })
+}
+
+test "--bridge-waves takes only a whole number from 0 to 360, and no server is called otherwise" {
+  with_servers(() => {
+    value = each("361", "-1", "1.5", "3h", "1e2", "0x10", "99999999999999999999", "")
+    result = run_command("{june} --bridge-waves {value}")
+    expect result.exit_code == 2 and result.stdout == "" and result.stderr.contains("bridge-waves")
+    expect Peers.respond never called
+  })
+}

@@ -48,6 +48,7 @@ test "a job that's done in the record's last minute has finished" {
 // The last step is missing data. Many are calm, so that replays often finish.
 type Step = Int where 0 <= it <= 11
 type Small = Int where 1 <= it <= 6
+type SmallGap = Int where 0 <= it <= 12
 data Record { interval: Small, start: Small, steps: [Step; 24] }
 data Work { minutes: Small, wave: Small, current: Small, can_pause: Bool }
 
@@ -55,28 +56,32 @@ fn level_of(step: Step) -> Level? {
   if step == 11 { none } else { F64(max(step - 4, 0)) }
 }
 
-fn Record.level_at(self, minute: Int) -> Level? {
+fn Record.level_at(self, minute: Int, max_gap: Int = 0) -> Level? {
   if minute < @start { return none }
   position = (minute - @start) / @interval
-  level = try level_of(try @steps.get(position))
-  max(level, level_of(@steps.get(position + 1) else 11) else level)
+  own = level_of(try @steps.get(position))
+  last = try @steps[..position + 1].find_last_where(step => step != 11)
+  nulls = @steps[last + 1..].find_where(step => step != 11) else return own
+  if nulls * @interval > max_gap { return own }
+  max(try level_of(@steps[last]), try level_of(@steps[last + 1 + nulls]))
 }
 
-fn model(waves: Record, currents: Record, works: [Work], start: Int) -> (Ending, Int, Int) {
+data Records { waves: Record, currents: Record, max_gap: SmallGap }
+
+fn model(records: Records, works: [Work], start: Int) -> (Ending, Int, Int) {
   var now = start, working = 0, waiting = 0
   for work in works {
     var left: Int = work.minutes
     while left > 0 {
-      if not is_recorded(waves, currents, now) {
-        has_more =
-          List.filled_by(200, i => now + i).any(later => is_recorded(waves, currents, later))
+      if not records.has(now) {
+        has_more = List.filled_by(200, i => now + i).any(later => records.has(later))
         return (if has_more { :missing_data } else { :end_of_record }, working, waiting)
       }
 
       needed = List.filled_by(if work.can_pause { 1 } else { left }, i => now + i)
       can_work = needed.all(minute => {
-        waves.level_at(minute) is some(wave)
-          and currents.level_at(minute) is some(current)
+        records.waves.level_at(minute, records.max_gap) is some(wave)
+          and records.currents.level_at(minute) is some(current)
           and wave <= F64(work.wave)
           and current <= F64(work.current)
       })
@@ -95,14 +100,16 @@ fn model(waves: Record, currents: Record, works: [Work], start: Int) -> (Ending,
   (:finished, working, waiting)
 }
 
-fn is_recorded(waves: Record, currents: Record, minute: Int) -> Bool {
-  waves.level_at(minute) is not none and currents.level_at(minute) is not none
+fn Records.has(self, minute: Int) -> Bool {
+  @waves.level_at(minute, @max_gap) is not none and @currents.level_at(minute) is not none
 }
 
-test "replays match the model" (waves: Record, currents: Record, works: List<Work>) {
+test "replays match the model" (waves: Record, currents: Record, works: List<Work>, gap: SmallGap) {
+  records = Records { waves, currents, max_gap: each(0, gap) }
   sea = Sea {
     waves: series_of(waves.interval, waves.steps.map(level_of), waves.start),
     currents: series_of(currents.interval, currents.steps.map(level_of), currents.start),
+    max_wave_gap: records.max_gap,
   }
 
   tasks = works.map(work => {
@@ -111,6 +118,6 @@ test "replays match the model" (waves: Record, currents: Record, works: List<Wor
 
   plan = Plan.new(tasks, sea)
   for start in 0..60 by 3 {
-    expect totals(plan.replay(start)) == model(waves, currents, works, start)
+    expect totals(plan.replay(start)) == model(records, works, start)
   }
 }

@@ -1,24 +1,26 @@
 // The wave and current records together, aligned to the minute.
 import ./minutes { MinuteSet }
-import ./series { Level, Series }
+import ./series { Level, MaxGap, Series }
 
-pub data Sea { waves: Series, currents: Series }
+// Only the waves' gaps are bridged, since a whole tide can run between two slack readings.
+pub data Sea { waves: Series, currents: Series, max_wave_gap: MaxGap = 0 }
 
 // The worst conditions that work can go on in.
 pub data Limits { wave: Level, current: Level }
 
 pub spec fn Sea.is_recorded(self, minute: Int) -> Bool {
-  @waves.is_known(minute) and @currents.is_known(minute)
+  @waves.is_covered(@max_wave_gap, minute) and @currents.is_known(minute)
 }
 
 pub spec fn Sea.is_within(self, limits: Limits, minute: Int) -> Bool {
-  @waves.is_taken_within(limits.wave, minute) and @currents.is_taken_within(limits.current, minute)
+  @waves.is_taken_within(limits.wave, @max_wave_gap, minute)
+    and @currents.is_taken_within(limits.current, 0, minute)
 }
 
 pub fn Sea.recorded_minutes(self) -> MinuteSet {
   claim every minute: Int { result.has(minute) == @is_recorded(minute) }
 
-  @waves.known_minutes().intersection(@currents.known_minutes())
+  @waves.covered_minutes(@max_wave_gap).intersection(@currents.known_minutes())
 }
 
 pub fn Sea.workable_minutes(self, limits: Limits) -> MinuteSet {
@@ -29,5 +31,6 @@ pub fn Sea.workable_minutes(self, limits: Limits) -> MinuteSet {
     if result.has(minute) { @is_recorded(minute) }
   }
 
-  @waves.minutes_within(limits.wave).intersection(@currents.minutes_within(limits.current))
+  @waves.minutes_within(limits.wave, @max_wave_gap)
+    .intersection(@currents.minutes_within(limits.current))
 }

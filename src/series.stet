@@ -4,6 +4,9 @@ import ./minutes { Minute, MinuteSet, Span }
 // A wave height in metres, or a current speed in metres a second.
 pub type Level = F64 where it >= 0.0, "must be 0 or more"
 
+// The longest run of missing minutes to bridge.
+pub type MaxGap = Int where 0 <= it <= 360, "must be from 0 to 360 minutes"
+
 // A level and the minutes that it holds for. The level is none if the instrument gave nothing.
 pub data Reading { span: Span, level: Level? }
 
@@ -47,21 +50,36 @@ pub spec fn Series.has_level(self, minute: Int, level: Level?) -> Bool {
   }
 }
 
-// Says whether both readings were measured, and the second comes as soon as the first is over.
-spec fn are_joined(earlier: Reading, later: Reading) -> Bool {
-  earlier.level is not none and later.level is not none and earlier.span.end == later.span.start
-}
-
-// Says whether the replays take this minute to be within the limit. From one reading until the next
-// that it's joined to, both of them have to be.
-pub spec fn Series.is_taken_within(self, limit: Level, minute: Int) -> Bool {
-  @is_within(limit, minute) and every earlier in @readings {
-    every later in @readings {
-      if are_joined(earlier, later) and earlier.span.start <= minute < later.span.start {
-        earlier.is_within(limit) and later.is_within(limit)
-      }
+// Says whether this minute was measured, or is in a gap of at most `max_gap` minutes that has a
+// measured one on each side.
+pub spec fn Series.is_covered(self, max_gap: Int, minute: Int) -> Bool {
+  @is_known(minute) or any last: Int {
+    any next: Int {
+      last < minute < next and @is_known(last) and @is_known(next) and next - last - 1 <= max_gap
     }
   }
+}
+
+// Says whether these are two measured readings in a row, with at most `max_gap` minutes missing.
+spec fn Series.are_joined(self, max_gap: Int, earlier: Reading, later: Reading) -> Bool {
+  earlier.level is not none
+    and later.level is not none
+    and 0 <= later.span.start - earlier.span.end <= max_gap
+    and every minute in earlier.span.end..later.span.start { not @is_known(minute) }
+}
+
+// Says whether the replays take this minute to be within the limit. Its own level has to be, if it
+// has one. From one reading until the next that it's joined to, both of theirs have to be.
+pub spec fn Series.is_taken_within(self, limit: Level, max_gap: Int, minute: Int) -> Bool {
+  (if @is_known(minute) { @is_within(limit, minute) } else { @is_covered(max_gap, minute) })
+    and every earlier in @readings {
+      every later in @readings {
+        if @are_joined(max_gap, earlier, later)
+            and earlier.span.start <= minute < later.span.start {
+          earlier.is_within(limit) and later.is_within(limit)
+        }
+      }
+    }
 }
 
 // Adds the next reading. If it comes early, the one before it is cut short.
@@ -106,18 +124,28 @@ pub fn Series.add(edit self, reading: Reading) {
 pub fn Series.known_minutes(self) -> MinuteSet {
   claim every minute: Int { result.has(minute) == @is_known(minute) }
 
-  @minutes_within(F64.infinity())
+  @covered_minutes(0)
 }
 
-pub fn Series.minutes_within(self, limit: Level) -> MinuteSet {
-  claim every minute: Int { result.has(minute) == @is_taken_within(limit, minute) }
+pub fn Series.covered_minutes(self, max_gap: MaxGap) -> MinuteSet {
+  claim every minute: Int { result.has(minute) == @is_covered(max_gap, minute) }
+
+  @minutes_within(F64.infinity(), max_gap)
+}
+
+pub fn Series.minutes_within(self, limit: Level, max_gap: MaxGap = 0) -> MinuteSet {
+  claim every minute: Int {
+    result.has(minute) == @is_taken_within(limit, max_gap, minute)
+  }
 
   var within = MinuteSet.new()
   for position, reading in @readings {
     if not (reading.level is some(level) and level <= limit) { continue }
 
-    if @joined_to(position) is some(next) {
-      if next.level is some(next_level) and next_level <= limit { within.append(reading.span) }
+    if @joined_to(position, max_gap) is some(next) {
+      if next.level is some(next_level) and next_level <= limit {
+        within.append(Span { start: reading.span.start, end: next.span.start })
+      }
     } else {
       within.append(reading.span)
     }
@@ -126,14 +154,10 @@ pub fn Series.minutes_within(self, limit: Level) -> MinuteSet {
   within
 }
 
-// Returns the next reading, if it was measured and comes as soon as this one is over.
-fn Series.joined_to(self, position: Size) -> Reading? {
+// Returns the next measured reading, if it comes within `max_gap` minutes of this one's end.
+fn Series.joined_to(self, position: Size, max_gap: MaxGap) -> Reading? {
   proved require position < @readings.size
 
-  next = try @readings.get(position + 1)
-  if next.level is not none and next.span.start == @readings[position].span.end {
-    next
-  } else {
-    none
-  }
+  next = try @readings[position + 1..].first_where(later => later.level is not none)
+  if next.span.start - @readings[position].span.end <= max_gap { next } else { none }
 }

@@ -9,6 +9,7 @@ import itertools
 import math
 import os
 import pathlib
+import random
 import re
 import subprocess
 import sys
@@ -23,12 +24,21 @@ TASKS = list(csv.DictReader((DEMO / "job.csv").read_text().splitlines()))
 Replay = collections.namedtuple("Replay", "date outcome duration working waits")
 
 
-def taken(values):
+def taken(values, max_nulls=0):
     """Returns the value that each reading's minutes are taken to have."""
-    return [
-        value if None in (value, following) else max(value, following)
-        for value, following in zip(values, values[1:] + [None])
-    ]
+    result = list(values)
+    measured = [i for i, value in enumerate(values) if value is not None]
+    for first, second in zip(measured, measured[1:]):
+        if second - first - 1 <= max_nulls:
+            result[first:second] = [max(values[first], values[second])] * (second - first)
+    return result
+
+
+def lossy_waves(year, interval):
+    """Yields the demo's waves, from a buoy that also loses one reading in a hundred."""
+    rng = random.Random(-year)
+    for minute, value in servers.waves(year, interval):
+        yield minute, None if rng.random() < 0.01 else value
 
 
 def flags(values, interval, limit):
@@ -125,15 +135,16 @@ def model_report(replays, season):
         yield f"{overran} had already overrun the bad year, so it may be too low."
 
 
-def check(years, wave_interval, current_interval, season="01-01..12-31"):
+def check(years, wave_interval, current_interval, season="01-01..12-31", buoy=servers.waves, bridge=0):
     urls = {
-        "WAVES_URL": servers.serve(0, "m", wave_interval, servers.waves),
+        "WAVES_URL": servers.serve(0, "m", wave_interval, buoy),
         "CURRENTS_URL": servers.serve(0, "m/s", current_interval, servers.currents),
     }
     command = [os.environ["PROGRAM"], DEMO / "job.csv", "--years", f"{years[0]}..{years[-1]}", "--season", season, "--csv", "out.csv"]
+    command += ["--bridge-waves", str(bridge)] if bridge else []
     report = subprocess.run(command, env={**os.environ, **urls}, check=True, stdout=subprocess.PIPE, text=True).stdout
 
-    waves = taken([value for year in years for _, value in servers.waves(year, wave_interval)])
+    waves = taken([value for year in years for _, value in buoy(year, wave_interval)], bridge // wave_interval)
     currents = taken([value for year in years for _, value in servers.currents(year, current_interval)])
 
     def within(wave, current):
@@ -163,3 +174,4 @@ def check(years, wave_interval, current_interval, season="01-01..12-31"):
 check(range(1995, 2025), wave_interval=180, current_interval=20)
 check(range(2024, 2025), wave_interval=45, current_interval=1)  # This is the largest page.
 check(range(1998, 2002), wave_interval=60, current_interval=30, season="11-01..02-29")
+check(range(2015, 2025), wave_interval=60, current_interval=20, buoy=lossy_waves, bridge=360)

@@ -23,3 +23,5 @@ expect 2 'no such file or folder' "$PROGRAM" absent.csv --years 2020..2021
 expect 2 'as in 2015..2024' "$PROGRAM" job.csv --years 2020
 expect 2 'set both WAVES_URL and CURRENTS_URL' "$PROGRAM" job.csv --years 2020..2021
 expect 2 WAVES_URL env WAVES_URL=nonsense "$PROGRAM" job.csv --years 2020..2021
+expect 2 bridge-waves "$PROGRAM" job.csv --years 2021..2021 --bridge-waves 361
+expect 2 WAVES_URL "$PROGRAM" job.csv --years 2021..2021 --bridge-waves 360
