@@ -37,8 +37,7 @@ None.
 - Mean waits and shares are rounded to the nearest minute and percent, with halves going up, so the
   shares may not add up to 100.
 - If replays tie for worst, the report names the earliest date.
-- With `--bridge-waves` above 0, the report's second line counts the finished replays that worked or
-  waited in a bridged gap. The minutes of the reading before a gap aren't part of it.
+- A replay hasn't crossed a bridged gap if it was only in the reading before that gap.
 - If some replay finished, and missing data cut off more than one in ten of those that lasted at
   least a minute, the top of the report says not to quote from it.
 - The end of the report warns if any unfinished replay had already lasted as long as the bad year.

@@ -37,7 +37,8 @@ replays are the likeliest to be cut off, so if many are, the figures are too hop
 and has a measured reading on each side. The gap, and the reading before it, are taken at the higher
 of those two values, and then count as recorded. A longer gap stays missing in full. Nothing is
 bridged if the option is left out. Currents are never bridged, since a whole tide can run between
-two slack readings.
+two slack readings. With MINUTES above 0, the report's second line counts the finished replays that
+worked or waited in a bridged gap.
 
 | Exit code | Meaning |
 |-|-|

@@ -303,6 +303,10 @@ test "the first reading of a year raises the last of the year before, unless it'
   })
 }
 
+const crossed = "Finished replays that crossed a bridged gap:"
+
+fn second_line(result: CommandResult) -> Text { result.stdout.lines()[1] }
+
 test "a gap in the waves stops a replay, unless it's short enough to bridge" {
   with_servers(() => {
     serve_calm_june()
@@ -312,12 +316,27 @@ test "a gap in the waves stops a replay, unless it's short enough to bridge" {
       expect first_replay() == "2021-06-01,missing_data,120,0,120"
     }
 
-    expect run_weld(300, "{one_date} --bridge-waves 120").exit_code == 0
+    bridged = run_weld(300, "{one_date} --bridge-waves 120")
+    expect bridged.exit_code == 0 and second_line(bridged) == "{crossed} 1."
     expect first_replay() == "2021-06-01,finished,300,300,0"
 
     serve("waves", "1.0 1.2 null - 1.6 1.0 1.0")
-    expect run_weld(120, "{one_date} --bridge-waves 120", can_pause: "yes").exit_code == 0
+    waited = run_weld(120, "{one_date} --bridge-waves 120", can_pause: "yes")
+    expect waited.exit_code == 0 and second_line(waited) == "{crossed} 1."
     expect first_replay() == "2021-06-01,finished,360,120,240"
+  })
+}
+
+test "the line on bridging is there whenever it's asked for, and counts only finished replays" {
+  with_servers(() => {
+    expect run_command("{june} --bridge-waves 0") == CommandResult { stdout: june_report }
+    expect run_command("{june} --bridge-waves 1")
+      == CommandResult { stdout: june_report.replace("finished.\n", "finished.\n{crossed} 0.\n") }
+
+    serve("waves", "1.0 null 1.0")
+    result = run_weld(300, "{one_date} --bridge-waves 60")
+    expect first_replay() == "2021-06-01,end_of_record,180,0,180"
+    expect result.exit_code == 1 and second_line(result) == "{crossed} 0."
   })
 }
 

@@ -6,8 +6,14 @@ import ./stage { Stage, Turn }
 
 // A job and its sea, with the work that all replays share. `sea` is kept for the claims to refer
 // to.
-pub type Plan { pub readonly stages: List<Stage>, recorded: MinuteSet, sea: Sea }
+pub type Plan {
+  pub readonly stages: List<Stage>,
+  recorded: MinuteSet,
+  measured_waves: MinuteSet,
+  sea: Sea,
+}
   claim every minute: Int { @recorded.has(minute) == @sea.is_recorded(minute) }
+  claim every minute: Int { @measured_waves.has(minute) == @sea.waves.is_known(minute) }
   claim every each in @stages {
     every minute: Int {
       each.workable.has(minute) == @sea.is_within(each.task.limits, minute)
@@ -24,6 +30,7 @@ pub type Replay {
   pub readonly waiting: Size,
   pub readonly turns: List<Turn>,
   pub readonly ending: Ending,
+  pub readonly crossed_bridged_gap: Bool,
 }
   claim @working + @waiting == @end - @start
   claim @working == @turns.sum(turn => turn.working)
@@ -45,7 +52,7 @@ pub fn Plan.new(tasks: [Task], take sea: Sea) -> Plan {
   claim result.is_for(tasks, old sea)
 
   stages = tasks.map(task => Stage { task, workable: sea.workable_minutes(task.limits) })
-  Plan { stages, recorded: sea.recorded_minutes(), sea }
+  Plan { stages, recorded: sea.recorded_minutes(), measured_waves: sea.waves.known_minutes(), sea }
 }
 
 // Says whether each turn keeps its task's rules, and begins when the task before it is done.
@@ -66,6 +73,8 @@ pub spec fn Plan.is_followed_by(self, replay: Replay) -> Bool {
   @allows(replay.start, replay.turns)
     and (replay.ending is :finished) == @is_done_by(replay.turns)
     and @ends_rightly(replay)
+    and replay.crossed_bridged_gap
+      == any minute in replay.start..replay.end { @sea.is_bridged(minute) }
 }
 
 // A replay never crosses missing data, and nothing else stops it early.
@@ -116,5 +125,7 @@ pub fn Plan.replay(self, start: Minute) -> Replay {
     }
   }
 
-  Replay { start, end: now, working, waiting, turns, ending }
+  // All of its minutes are recorded, so any whose waves weren't measured were bridged.
+  crossed_bridged_gap = @measured_waves.first_absent(start) < now
+  Replay { start, end: now, working, waiting, turns, ending, crossed_bridged_gap }
 }

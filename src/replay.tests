@@ -43,6 +43,18 @@ test "a job that's done in the record's last minute has finished" {
   expect totals(plan.replay(0)) == (:finished, 60, 0)
 }
 
+test "a replay crosses a bridged gap only if it spends a minute in the gap itself" {
+  sea = Sea {
+    waves: series_of(60, [0.5, none, 0.5, 0.5]),
+    currents: series_of(240, [0.5]),
+    max_wave_gap: 60,
+  }
+
+  plan = Plan.new([task_of("Weld", 30, 2.0, 1.0, can_pause: false)], sea)
+  expect [30, 31, 119, 120].map(start => plan.replay(start).crossed_bridged_gap)
+    == [false, true, true, false]
+}
+
 // ## A model that goes a minute at a time
 
 // The last step is missing data. Many are calm, so that replays often finish.
@@ -118,6 +130,9 @@ test "replays match the model" (waves: Record, currents: Record, works: List<Wor
 
   plan = Plan.new(tasks, sea)
   for start in 0..60 by 3 {
-    expect totals(plan.replay(start)) == model(records, works, start)
+    replay = plan.replay(start)
+    expect totals(replay) == model(records, works, start)
+    spent = List.filled_by(replay.duration(), i => start + i)
+    expect replay.crossed_bridged_gap == spent.any(minute => waves.level_at(minute) is none)
   }
 }

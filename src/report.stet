@@ -9,7 +9,7 @@ const typical: Percent = 50
 const bad_year: Percent = 90
 const minutes_per_day = 24 * 60
 
-pub fn summary(tasks: [Task], season: Season, all: [Trial]) -> Text {
+pub fn summary(tasks: [Task], season: Season, all: [Trial], is_bridging: Bool = false) -> Text {
   require all.size <= calendar.max_dates  // So the sums of their minutes can't overflow.
 
   // The durations and the ranking are drawn from all of the finished replays, and no others.
@@ -18,7 +18,13 @@ pub fn summary(tasks: [Task], season: Season, all: [Trial]) -> Text {
 
   finished = all.filter(trial => trial.is_finished())
   dates = all.size.with_noun("starting date", "starting dates")
-  var sections: List<Text> = ["Replayed the job from {dates}, and {finished.size} finished.\n"]
+  var top = "Replayed the job from {dates}, and {finished.size} finished.\n"
+  if is_bridging {
+    crossed = finished.count(trial => trial.replay.crossed_bridged_gap)
+    top.add("Finished replays that crossed a bridged gap: {crossed}.\n")
+  }
+
+  var sections: List<Text> = [top]
   if not finished.is_empty() {
     sections.append([durations(finished), waiting(tasks, finished), seasons(season, all)])
   }

@@ -12,6 +12,10 @@ pub spec fn Sea.is_recorded(self, minute: Int) -> Bool {
   @waves.is_covered(@max_wave_gap, minute) and @currents.is_known(minute)
 }
 
+pub spec fn Sea.is_bridged(self, minute: Int) -> Bool {
+  @waves.is_covered(@max_wave_gap, minute) and not @waves.is_known(minute)
+}
+
 pub spec fn Sea.is_within(self, limits: Limits, minute: Int) -> Bool {
   @waves.is_taken_within(limits.wave, @max_wave_gap, minute)
     and @currents.is_taken_within(limits.current, 0, minute)

@@ -21,7 +21,7 @@ import servers
 
 TASKS = list(csv.DictReader((DEMO / "job.csv").read_text().splitlines()))
 
-Replay = collections.namedtuple("Replay", "date outcome duration working waits")
+Replay = collections.namedtuple("Replay", "date outcome duration working waits crossed")
 
 
 def taken(values, max_nulls=0):
@@ -98,11 +98,13 @@ def ranking(replays):
     return sorted(zip(labels, totals), key=lambda pair: -pair[1])
 
 
-def model_report(replays, season):
+def model_report(replays, season, bridge):
     """Yields the report's lines, with a bar between a table's cells."""
     finished = [replay for replay in replays if replay.outcome == "finished"]
     stopped = [replay for replay in replays if replay.outcome != "finished"]
     yield f"Replayed the job from {len(replays):,} starting dates, and {len(finished)} finished."
+    if bridge:
+        yield f"Finished replays that crossed a bridged gap: {sum(replay.crossed for replay in finished)}."
 
     worst = percentile(finished, 100)
     yield "Finished replays|Duration|Vessel days"
@@ -144,12 +146,14 @@ def check(years, wave_interval, current_interval, season="01-01..12-31", buoy=se
     command += ["--bridge-waves", str(bridge)] if bridge else []
     report = subprocess.run(command, env={**os.environ, **urls}, check=True, stdout=subprocess.PIPE, text=True).stdout
 
-    waves = taken([value for year in years for _, value in buoy(year, wave_interval)], bridge // wave_interval)
+    measured_waves = [value for year in years for _, value in buoy(year, wave_interval)]
+    waves = taken(measured_waves, bridge // wave_interval)
     currents = taken([value for year in years for _, value in servers.currents(year, current_interval)])
 
     def within(wave, current):
         return both(flags(waves, wave_interval, wave), flags(currents, current_interval, current))
 
+    measured = flags(measured_waves, wave_interval, math.inf)
     recorded = within(math.inf, math.inf)
     workable = [within(float(task["max_wave_m"]), float(task["max_current_m_s"])) for task in TASKS]
 
@@ -158,7 +162,9 @@ def check(years, wave_interval, current_interval, season="01-01..12-31", buoy=se
         date = datetime.date(years[0], 1, 1) + datetime.timedelta(days=day)
         if season_name(date, season):
             outcome, working, waits = model(day * 1440, recorded, workable)
-            replays.append(Replay(date, outcome, working + sum(waits), working, waits))
+            duration = working + sum(waits)
+            crossed = 0 in measured[day * 1440 : day * 1440 + duration]
+            replays.append(Replay(date, outcome, duration, working, waits, crossed))
 
     assert {replay.outcome for replay in replays} == {"finished", "missing_data", "end_of_record"}
     rows = list(csv.reader(pathlib.Path("out.csv").read_text().splitlines()))[1:]
@@ -167,7 +173,7 @@ def check(years, wave_interval, current_interval, season="01-01..12-31", buoy=se
         assert row == [str(cell) for cell in expected] + [""] * (len(TASKS) - len(replay.waits)), (row, expected)
 
     lines = [re.sub("  +", "|", line.strip()) for line in report.splitlines() if line]
-    for line, expected in itertools.zip_longest(lines, model_report(replays, season)):
+    for line, expected in itertools.zip_longest(lines, model_report(replays, season, bridge)):
         assert line == expected, (line, expected)
 
 
