@@ -38,8 +38,7 @@ None.
   shares may not add up to 100.
 - If replays tie for worst, the report names the earliest date.
 - A replay hasn't crossed a bridged gap if it was only in the reading before that gap.
-- If some replay finished, and missing data cut off more than one in ten of those that lasted at
-  least a minute, the top of the report says not to quote from it.
+- The warning at the top is left out if no replay finished. It changes no figure and no exit code.
 - The end of the report warns if any unfinished replay had already lasted as long as the bad year.
 - Each page is tried up to four times, for two minutes each, and may be up to 135 MB, which is 256
   bytes for each minute of a year. Redirects aren't followed. A page that's cut short is tried

@@ -28,7 +28,9 @@ The report begins like this, and goes on to each season and the replays that did
 
 Half of the finished replays kept within P50, and nine in ten within P90. Vessel days are rounded
 up. A replay that runs into missing data or the end of the record is in none of these figures. Long
-replays are the likeliest to be cut off, so if many are, the figures are too hopeful.
+replays are the likeliest to be cut off, so if many are, the figures are too hopeful. If missing data
+cut off more than one in ten of those that lasted at least a minute, the top of the report says not
+to quote from its figures.
 
 `--season` is the whole year if it's left out, and may run over the new year, as in `11-01..02-29`.
 `--csv` saves a row for each starting date, with its outcome and its working and waiting minutes.

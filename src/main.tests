@@ -369,3 +369,23 @@ test "--bridge-waves takes only a whole number from 0 to 360, and no server is c
     expect Peers.respond never called
   })
 }
+
+test "the top of the report says when missing data cut off too many replays" {
+  with_servers(() => {
+    ten_dates = "--years 2021..2021 --season 06-01..06-10"
+    warning = "Missing data cut off 1 of the 9 replays that got under way, so don't quote from these figures."
+    serve_calm_june()
+    serve("waves", "1.0 null " + "1.0 ".repeat(30 * 24 - 2))
+    expect run_weld(120, ten_dates).stdout
+      .starts_with("Replayed the job from 10 starting dates, and 9 finished.\n\n")
+
+    serve("waves", "1.0 null " + "1.0 ".repeat(22) + "null " + "1.0 ".repeat(29 * 24 - 1))
+    result = run_weld(120, ten_dates)
+    first = "Replayed the job from 10 starting dates, and 8 finished."
+    expect result.exit_code == 0 and result.stdout.starts_with("{first}\n{warning}\n\n")
+    expect run_weld(120, "{ten_dates} --bridge-waves 59").stdout
+      .starts_with("{first}\n{crossed} 0.\n{warning}\n\n")
+    expect run_weld(120, "{ten_dates} --bridge-waves 60").stdout
+      .starts_with("Replayed the job from 10 starting dates, and 10 finished.\n{crossed} 2.\n\n")
+  })
+}

@@ -24,6 +24,8 @@ pub fn summary(tasks: [Task], season: Season, all: [Trial], is_bridging: Bool = 
     top.add("Finished replays that crossed a bridged gap: {crossed}.\n")
   }
 
+  if not finished.is_empty() and warning(all) is some(line) { top.add(line) }
+
   var sections: List<Text> = [top]
   if not finished.is_empty() {
     sections.append([durations(finished), waiting(tasks, finished), seasons(season, all)])
@@ -36,6 +38,16 @@ pub fn summary(tasks: [Task], season: Season, all: [Trial], is_bridging: Bool = 
 
 spec fn are_the_finished(given: [Trial], all: [Trial]) -> Bool {
   identical(given, all.filter(trial => trial.replay.ending is :finished))
+}
+
+// A replay that starts in a gap is lost whatever its length, so it doesn't skew the figures.
+fn warning(all: [Trial]) -> Text? {
+  under_way = all.filter(trial => trial.replay.duration() > 0)
+  cut_off = under_way.count(trial => trial.replay.ending is :missing_data)
+  if 10 * cut_off <= under_way.size { return none }
+
+  "Missing data cut off {cut_off} of the {under_way.size} replays that got under way, "
+    + "so don't quote from these figures.\n"
 }
 
 fn durations(finished: [Trial]) -> Text {

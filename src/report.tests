@@ -70,6 +70,39 @@ test "the warning goes by the bad year, and not by the typical or the worst repl
   expect text.ends_with("  2 had already overrun the bad year, so it may be too low.\n")
 }
 
+fn second_line(waves: [Level?]) -> Text { weld_report(waves).lines()[1] }
+
+fn calm(days: Size) -> List<Level?> { List<Level?>.filled(days, 0.5) }
+
+// One replay waits for a day and is cut off, and the next never gets under way.
+const lost_storm: List<Level?> = [2.0, none]
+
+fn cut_off_line(cut_off: Int, under_way: Int) -> Text {
+  "Missing data cut off {cut_off} of the {under_way} replays that got under way, "
+    + "so don't quote from these figures."
+}
+
+test "the top warns when missing data cuts off more than one in ten of those under way" {
+  expect second_line(lost_storm + calm(8)) == cut_off_line(1, 9)
+  expect second_line(lost_storm + calm(9)) == ""
+  expect second_line(List<Level?>.filled(9, none) + calm(1)) == ""
+}
+
+test "a replay that reaches the end of the record got under way, but wasn't cut off" {
+  expect second_line(lost_storm + calm(1) + [none, 2.0, none]) == cut_off_line(1, 3)
+  expect second_line(calm(1) + [none, 2.0, 2.0]) == ""
+}
+
+test "the warning at the top has no commas, and the one at the end is kept" {
+  text = weld_report(List<Level?>.filled(1000, 2.0) + [none, 0.5])
+  expect text.lines()[1] == cut_off_line(1000, 1001)
+  expect text.ends_with("  1000 had already overrun the bad year, so it may be too low.\n")
+}
+
+test "if nothing finishes, there are no figures to warn about" {
+  expect second_line(lost_storm + [2.0]) == ""
+}
+
 test "if two replays tie for worst, the earlier date is named" {
   expect weld_report([0.5, 0.5, 2.0, 0.5, 0.5, 2.0, 0.5])
     .contains("Worst (from 1970-01-02)  2d 01h 00m")

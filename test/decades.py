@@ -105,6 +105,10 @@ def model_report(replays, season, bridge):
     yield f"Replayed the job from {len(replays):,} starting dates, and {len(finished)} finished."
     if bridge:
         yield f"Finished replays that crossed a bridged gap: {sum(replay.crossed for replay in finished)}."
+    under_way = [replay.outcome for replay in replays if replay.duration >= 1]
+    cut_off = under_way.count("missing_data")
+    if fractions.Fraction(cut_off, len(under_way)) > fractions.Fraction(1, 10):
+        yield f"Missing data cut off {cut_off} of the {len(under_way)} replays that got under way, so don't quote from these figures."
 
     worst = percentile(finished, 100)
     yield "Finished replays|Duration|Vessel days"
@@ -181,3 +185,4 @@ check(range(1995, 2025), wave_interval=180, current_interval=20)
 check(range(2024, 2025), wave_interval=45, current_interval=1)  # This is the largest page.
 check(range(1998, 2002), wave_interval=60, current_interval=30, season="11-01..02-29")
 check(range(2015, 2025), wave_interval=60, current_interval=20, buoy=lossy_waves, bridge=360)
+check(range(2020, 2025), wave_interval=60, current_interval=60, buoy=lossy_waves)  # This one warns.
