@@ -138,8 +138,18 @@ pub fn Series.minutes_within(self, limit: Level, max_gap: MaxGap = 0) -> MinuteS
     result.has(minute) == @is_taken_within(limit, max_gap, minute)
   }
 
+  proof nothing_before_first(self, limit, max_gap)
   var within = MinuteSet.new()
   for position, reading in @readings {
+    // What's found so far is all that comes before the next measured reading.
+    invariant every span in within.spans { @precedes(span.end - 1, @first_measured(position)) }
+    invariant every minute: Int {
+      within.has(minute)
+        == (@is_taken_within(limit, max_gap, minute)
+          and @precedes(minute, @first_measured(position)))
+    }
+
+    proof taken_until_next(self, limit, max_gap, position)
     if not (reading.level is some(level) and level <= limit) { continue }
 
     if @joined_to(position, max_gap) is some(next) {
@@ -157,7 +167,79 @@ pub fn Series.minutes_within(self, limit: Level, max_gap: MaxGap = 0) -> MinuteS
 // Returns the next measured reading, if it comes within `max_gap` minutes of this one's end.
 fn Series.joined_to(self, position: Size, max_gap: MaxGap) -> Reading? {
   proved require position < @readings.size
+  claim (result is not none) == @is_joined_at(position, max_gap)
+  claim if result is some(next) { identical(next, @readings[@first_measured(position + 1)]) }
 
   next = try @readings[position + 1..].first_where(later => later.level is not none)
   if next.span.start - @readings[position].span.end <= max_gap { next } else { none }
+}
+
+// ## For the proof of `minutes_within`
+
+// Returns the position of the first measured reading from this one on, or the size if there's none.
+spec fn Series.first_measured(self, from: Int) -> Int {
+  claim if 0 <= from <= @readings.size {
+    from <= result <= @readings.size
+      and (result == @readings.size or @readings[result].level is not none)
+      and every i in from..result { @readings[i].level is none }
+  }
+
+  decreases max(@readings.size - from, 0)
+
+  if 0 <= from < @readings.size and @readings[from].level is none {
+    @first_measured(from + 1)
+  } else {
+    from
+  }
+}
+
+// Says whether the minute is before the reading at `position`, or there's no such reading.
+spec fn Series.precedes(self, minute: Int, position: Int) -> Bool {
+  not 0 <= position < @readings.size or minute < @readings[position].span.start
+}
+
+spec fn Series.is_joined_at(self, position: Int, max_gap: Int) -> Bool {
+  next = @first_measured(position + 1)
+  0 <= position < next < @readings.size
+    and @readings[next].span.start - @readings[position].span.end <= max_gap
+}
+
+proof fn nothing_before_first(record: Series, limit: Level, max_gap: MaxGap) {
+  claim every minute: Int {
+    if record.precedes(minute, record.first_measured(0)) {
+      not record.is_taken_within(limit, max_gap, minute)
+    }
+  }
+}
+
+proof fn taken_until_next(record: Series, limit: Level, max_gap: MaxGap, position: Size) {
+  require position < record.readings.size
+
+  spec reading = record.readings[position]
+  spec next = record.first_measured(position + 1)
+  claim every minute: Int {
+    if reading.level is not none
+        and reading.span.start <= minute
+        and record.precedes(minute, next) {
+      record.is_taken_within(limit, max_gap, minute)
+        == (reading.is_within(limit)
+          and if record.is_joined_at(position, max_gap) {
+            record.readings[next].is_within(limit)
+          } else {
+            reading.span.has(minute)
+          })
+    }
+  }
+
+  if reading.level is not none and record.is_joined_at(position, max_gap) {
+    last = reading.span.end - 1
+    first = record.readings[next].span.start
+    prove record.is_known(last) and record.is_known(first)
+    prove every minute in reading.span.end..first { record.is_covered(max_gap, minute) }
+    prove every earlier in record.readings {
+      if earlier.level is not none and earlier.span.start < first {
+        earlier.span.start <= reading.span.start
+      }
+    }
+  }
 }
