@@ -90,12 +90,17 @@ the figures, before those are written as text.
   the right unit, and its readings each have a null or a value that's not too high, and are on whole
   minutes, in order and in its year.
 - No minute of a record has waves over 30 m or a current over 15 m/s.
-- A reading holds for just its interval, or until the next one. A null, and any minute that no
-  reading covers, is missing data.
-- A minute is workable exactly when the wave and current readings that cover it are both within the
+- A record has a reading at just the times that its pages give. Each covers just its interval, or the
+  time until the next one. A null, and any minute that no reading covers, is missing data unless
+  it's bridged.
+- A gap in the waves is bridged exactly when it's no longer than `--bridge-waves` and has a measured
+  minute on each side. No part of a longer gap is bridged, and no gap in the currents is.
+- From one measured reading to the next, adjoining or bridged, every minute is taken at the higher
+  of their two values, so never as calmer than either. Any other measured minute keeps its own.
+- A minute is workable exactly when its waves and current, taken that way, are both within the
   task's limits. Missing data is never workable.
 
-**The replays**
+**The replays,** with or without bridging. A bridged minute counts as part of the record.
 - Each date from the season's first day to its last, in the chosen years, is replayed once, from its
   midnight. No other date is.
 - A task that can't pause is done whole, in the first window that's entirely within its limits, or
@@ -104,6 +109,7 @@ the figures, before those are written as text.
 - Working and waiting minutes add up exactly to each replay's duration, finished or not.
 - A replay never crosses a minute that either record lacks, and nothing else leaves it unfinished.
   It's put down to the end of the record only if no later minute is in both records.
+- A replay is marked as crossing a bridged gap exactly when it worked or waited in a minute of one.
 
 **The figures**
 - The report and the CSV are given just those replays, of the job that was read, through the records
@@ -123,7 +129,8 @@ libraries, or running out of memory.
 - The HTTP calls: each page's address, the retries, the redirects, and the limits on time and size.
 - Which figure goes on which line of the report or in which column of the CSV, and how it's written.
   That includes what's divided for a mean or a share, and grouping the replays into seasons.
-- The report's counts of unfinished replays, and its warning about the bad year.
+- The report's counts of unfinished replays and of those that crossed a bridged gap, and both of its
+  warnings.
 - The exit codes, saving the CSV, and that `--csv` won't overwrite the job.
 
 The tests include failing servers, and compare each replay and each line of the report with a

@@ -45,6 +45,9 @@ pub fn fetch(quantity: Quantity, site: Site, years: Years) -> Series fails Fetch
   // Each reading holds for just its interval, and every other minute is missing.
   claim if succeeds { holds_just(result, fetched()) }
 
+  // None is added or merged with another, which would change what its neighbours are taken as.
+  claim if succeeds { has_times_of(result, fetched()) }
+
   // No vessel waits for a sea that can't exist.
   claim if succeeds { is_possible(result, quantity) }
 
@@ -80,6 +83,10 @@ fn add_page(edit record: Series, quantity: Quantity, year: Year, page: Page) {
     if succeeds and holds_just(old record, pages) { holds_just(record, pages + [page]) }
   }
 
+  claim every pages: List<Page> {
+    if succeeds and has_times_of(old record, pages) { has_times_of(record, pages + [page]) }
+  }
+
   if page.unit != quantity.unit {
     fail BadPage { reason: "the unit is {page.unit}, but must be {quantity.unit}" }
   }
@@ -107,6 +114,11 @@ fn add_page(edit record: Series, quantity: Quantity, year: Year, page: Page) {
           )
         }
       }
+    }
+
+    invariant every minute: Int {
+      record.has_reading_at(minute)
+        == ((old record).has_reading_at(minute) or has_entry_at(page.readings[..done], minute))
     }
 
     level = entry.value else fail bad_entry(entry, "has no value, not even null")
@@ -168,6 +180,16 @@ spec fn level_in(pages: [Page], minute: Int) -> Level? {
 
 spec fn holds_just(record: Series, pages: [Page]) -> Bool {
   every minute: Int { record.has_level(minute, level_in(pages, minute)) }
+}
+
+spec fn has_entry_at(entries: [Entry], minute: Int) -> Bool {
+  any entry in entries { entry.minute() == minute }
+}
+
+spec fn has_times_of(record: Series, pages: [Page]) -> Bool {
+  every minute: Int {
+    record.has_reading_at(minute) == any page in pages { has_entry_at(page.readings, minute) }
+  }
 }
 
 spec fn is_possible(record: Series, quantity: Quantity) -> Bool {

@@ -24,6 +24,17 @@ pub spec fn Sea.is_within(self, limits: Limits, minute: Int) -> Bool {
 pub fn Sea.recorded_minutes(self) -> MinuteSet {
   claim every minute: Int { result.has(minute) == @is_recorded(minute) }
 
+  // No part of a longer gap in the waves is bridged, and nor is any gap in the currents.
+  claim every start: Int {
+    if every minute in start..=start + @max_wave_gap { not @waves.is_known(minute) } {
+      every minute in start..=start + @max_wave_gap { not result.has(minute) }
+    }
+  }
+
+  claim every minute: Int {
+    if result.has(minute) { @currents.is_known(minute) }
+  }
+
   @waves.covered_minutes(@max_wave_gap).intersection(@currents.known_minutes())
 }
 
@@ -33,6 +44,14 @@ pub fn Sea.workable_minutes(self, limits: Limits) -> MinuteSet {
   // Missing data is never taken for calm water.
   claim every minute: Int {
     if result.has(minute) { @is_recorded(minute) }
+  }
+
+  // Nobody works in a sea that was measured to be over the limits.
+  claim every minute: Int {
+    if result.has(minute) {
+      @currents.is_within(limits.current, minute)
+        and (@waves.is_within(limits.wave, minute) or @is_bridged(minute))
+    }
   }
 
   @waves.minutes_within(limits.wave, @max_wave_gap)

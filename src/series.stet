@@ -7,7 +7,7 @@ pub type Level = F64 where it >= 0.0, "must be 0 or more"
 // The longest run of missing minutes to bridge.
 pub type MaxGap = Int where 0 <= it <= 360, "must be from 0 to 360 minutes"
 
-// A level and the minutes that it holds for. The level is none if the instrument gave nothing.
+// A level and the minutes that it covers. The level is none if the instrument gave nothing.
 pub data Reading { span: Span, level: Level? }
 
 spec fn Reading.is_within(self, limit: Level) -> Bool { @level is some(level) and level <= limit }
@@ -22,6 +22,7 @@ pub data OutOfOrder {}
 
 pub fn Series.new() -> Series {
   claim every minute: Int { not result.is_known(minute) and result.is_ready_for(minute) }
+  claim every minute: Int { not result.has_reading_at(minute) }
 
   Series {}
 }
@@ -29,6 +30,11 @@ pub fn Series.new() -> Series {
 // Says whether a reading at this minute would come after all of those so far.
 pub spec fn Series.is_ready_for(self, minute: Int) -> Bool {
   every reading in @readings { reading.span.start < minute }
+}
+
+// Says whether a reading was taken at this minute, even a null one.
+pub spec fn Series.has_reading_at(self, minute: Int) -> Bool {
+  any reading in @readings { reading.span.start == minute }
 }
 
 // Says whether this minute has a measured level.
@@ -82,11 +88,48 @@ pub spec fn Series.is_taken_within(self, limit: Level, max_gap: Int, minute: Int
     }
 }
 
+// No minute between two measured readings, adjoining or bridged, is taken as calmer than either.
+pub proof fn never_calmer(
+  record: Series,
+  limit: Level,
+  max_gap: MaxGap,
+  first: Minute,
+  second: Minute,
+) {
+  require record.has_reading_at(first) and record.is_known(first)
+  require record.has_reading_at(second) and record.is_known(second)
+  require every minute in first + 1..second {
+    not (record.has_reading_at(minute) and record.is_known(minute))
+  }
+
+  require every minute in first..second { record.is_covered(max_gap, minute) }
+  claim every minute in first..second {
+    if record.is_taken_within(limit, max_gap, minute) {
+      record.is_within(limit, first) and record.is_within(limit, second)
+    }
+  }
+
+  earlier = record.readings.first_where(reading => reading.span.start == first) else return
+  later = record.readings.first_where(reading => reading.span.start == second) else return
+  if first < second {
+    prove earlier.level is not none and later.level is not none and earlier.span.end <= second
+    prove every minute in earlier.span.end..second { not record.is_known(minute) }
+    prove if earlier.span.end < second { record.is_covered(max_gap, second - 1) }
+    prove record.are_joined(max_gap, earlier, later)
+  }
+}
+
 // Adds the next reading. If it comes early, the one before it is cut short.
 pub fn Series.add(edit self, reading: Reading) {
   claim fails == any earlier in old @readings { earlier.span.start >= reading.span.start }
   claim if succeeds {
     every minute: Int { @is_ready_for(minute) == (reading.span.start < minute) }
+  }
+
+  claim if succeeds {
+    every minute: Int {
+      @has_reading_at(minute) == ((old self).has_reading_at(minute) or minute == reading.span.start)
+    }
   }
 
   claim if succeeds {
