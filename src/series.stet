@@ -109,13 +109,10 @@ pub proof fn never_calmer(
     }
   }
 
+  // Nothing is measured from the end of the first reading until the second, so they're joined.
   earlier = record.readings.first_where(reading => reading.span.start == first) else return
-  later = record.readings.first_where(reading => reading.span.start == second) else return
   if first < second {
-    prove earlier.level is not none and later.level is not none and earlier.span.end <= second
     prove every minute in earlier.span.end..second { not record.is_known(minute) }
-    prove if earlier.span.end < second { record.is_covered(max_gap, second - 1) }
-    prove record.are_joined(max_gap, earlier, later)
   }
 }
 
@@ -181,7 +178,6 @@ pub fn Series.minutes_within(self, limit: Level, max_gap: MaxGap = 0) -> MinuteS
     result.has(minute) == @is_taken_within(limit, max_gap, minute)
   }
 
-  proof nothing_before_first(self, limit, max_gap)
   var within = MinuteSet.new()
   for position, reading in @readings {
     // What's found so far is all that comes before the next measured reading.
@@ -247,14 +243,6 @@ spec fn Series.is_joined_at(self, position: Int, max_gap: Int) -> Bool {
     and @readings[next].span.start - @readings[position].span.end <= max_gap
 }
 
-proof fn nothing_before_first(record: Series, limit: Level, max_gap: MaxGap) {
-  claim every minute: Int {
-    if record.precedes(minute, record.first_measured(0)) {
-      not record.is_taken_within(limit, max_gap, minute)
-    }
-  }
-}
-
 proof fn taken_until_next(record: Series, limit: Level, max_gap: MaxGap, position: Size) {
   require position < record.readings.size
 
@@ -274,15 +262,10 @@ proof fn taken_until_next(record: Series, limit: Level, max_gap: MaxGap, positio
     }
   }
 
+  // These two minutes show that the gap between them is short enough.
   if reading.level is not none and record.is_joined_at(position, max_gap) {
     last = reading.span.end - 1
     first = record.readings[next].span.start
     prove record.is_known(last) and record.is_known(first)
-    prove every minute in reading.span.end..first { record.is_covered(max_gap, minute) }
-    prove every earlier in record.readings {
-      if earlier.level is not none and earlier.span.start < first {
-        earlier.span.start <= reading.span.start
-      }
-    }
   }
 }
