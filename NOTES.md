@@ -4,9 +4,10 @@
 None.
 
 ## Rules that must always hold
-1. A task that can't pause starts only when its entire window is within limits.
+1. A task that can't pause starts only when its entire window, with its set-up, is within limits.
 2. Tasks are done in order, and only in minutes when both the waves and the current are within the
-   task's limits. The vessel never waits longer than it has to.
+   task's limits. The vessel never waits longer than those limits, the set-ups and the links
+   make it.
 3. Working and waiting minutes add up exactly to each replay's duration.
 4. Only wave gaps within the length that the user asked for are bridged. Any other missing minute is
    never taken for good or bad weather. A replay that runs into one, or into the end of the record,
@@ -15,13 +16,20 @@ None.
 6. A server that fails or sends nonsense stops the run. It never turns into a report.
 7. No minute between two measured readings, adjoining or bridged, is taken as calmer than either of
    them.
-8. All that's proved of the replays holds with or without bridging.
+8. All that's proved of the replays holds with or without bridging, set-ups and links.
+9. A group of linked tasks is done whole or isn't started, and no link is ever broken.
+10. No minute advances a task without a full set-up earlier in the same unbroken spell.
+11. A job that uses neither `setup_minutes` nor `start_within_minutes` gives the same report and CSV
+    as it did before there were such columns.
 
 ## Other rules
-- A replay starts at 00:00 UTC, and work goes on round the clock. Pausing and resuming take no time.
+- A replay starts at 00:00 UTC, and work goes on round the clock. Pausing takes no time, and
+  resuming takes only the task's set-up.
+- A set-up can't begin until the task before is done, however long the sea has been calm.
 - A level that equals a limit is within it.
 - A wait is charged to the task that's next or under way. That includes calm minutes that are too
-  few for a task that can't pause.
+  few for a task that can't pause, or for a set-up and one more minute, and those in which a task
+  is held back so that a later link can be kept.
 - A reading is raised only to the next one's measured value, and never to what that was raised to.
 - A gap begins when the interval of the reading before it is over, or at a null that comes sooner.
 - A replay stops at the first minute that either record lacks and that isn't bridged, even if the
@@ -33,13 +41,17 @@ None.
   fetched beyond `--years`. So a reading from a year outside them raises and bridges nothing.
 - A season that runs over the new year takes all of its dates in those years, so its first and last
   winters are partial.
-- Tasks are ranked by their waiting in finished replays, and ties keep the job's order.
+- Tasks and groups are ranked by their waiting in finished replays, and ties keep the job's order.
 - Mean waits and shares are rounded to the nearest minute and percent, with halves going up, so the
   shares may not add up to 100.
+- The line on setting up again is left out if no replay finished, as the table of durations is.
 - If replays tie for worst, the report names the earliest date.
 - A replay hasn't crossed a bridged gap if it was only in the reading before that gap.
 - The warning at the top is left out if no replay finished. It changes no figure and no exit code.
 - The end of the report warns if any unfinished replay had already lasted as long as the bad year.
+- A link that isn't allowed is reported on the line that has its number.
+- A heading has to match exactly, apart from spaces and tabs around it. The warnings about ignored
+  headings come once the job has been read, so a job that's refused gets only its error.
 - Each page is tried up to four times, for two minutes each, and may be up to 135 MB, which is 256
   bytes for each minute of a year. Redirects aren't followed. A page that's cut short is tried
   again, unless it came with neither a length nor chunks.
