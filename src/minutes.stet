@@ -91,6 +91,17 @@ pub fn MinuteSet.first_absent(self, start: Minute) -> Minute {
   if span.start <= start { span.end } else { start }
 }
 
+// Returns the first minute from `start` on that's in the set.
+pub fn MinuteSet.first_present(self, start: Minute) -> Minute? {
+  claim if result is some(first) { first >= start and @has(first) }
+  claim every minute: Int {
+    if minute >= start and @has(minute) { result is some(first) and first <= minute }
+  }
+
+  span = try @spans.get(@first_span_after(start))
+  max(span.start, start)
+}
+
 pub fn MinuteSet.has_any_from(self, start: Minute) -> Bool {
   claim result == any minute: Int { minute >= start and @has(minute) }
 
@@ -112,29 +123,19 @@ pub spec fn MinuteSet.count(self, start: Int, end: Int) -> Int {
   if end <= start { 0 } else { @count(start, end - 1) + Int(@has(end - 1)) }
 }
 
-// Returns where the set's first `length` minutes in a row begin, between `start` and `end`.
-pub fn MinuteSet.first_run(self, start: Minute, end: Minute, length: Int) -> Minute? {
-  proved require length >= 1
-  claim if result is some(first) {
-    start <= first and first + length <= end and @has_all(first, first + length)
-  }
+// Returns each minute that begins `length` minutes in a row of the set.
+pub fn MinuteSet.run_starts(self, length: Int) -> MinuteSet {
+  require length >= 1
+  claim every minute: Int { result.has(minute) == @has_all(minute, minute + length) }
 
-  claim every other in start..=end - length {
-    if @has_all(other, other + length) { result is some(first) and first <= other }
-  }
-
-  for i in @first_span_after(start)..@spans.size {
-    invariant every other in start..=end - length {
-      if @has_all(other, other + length) { i < @spans.size and @spans[i].start <= other }
+  var starts = MinuteSet.new()
+  for span in @spans {
+    if span.end - span.start >= length {
+      starts.append(Span { start: span.start, end: span.end - length + 1 })
     }
-
-    first = max(@spans[i].start, start)
-    if end - first < length { break }
-    if @spans[i].end - first >= length { return first }
-    prove not @has(@spans[i].end)
   }
 
-  none
+  starts
 }
 
 // Collects the set's minutes from `start` on, until it has `wanted` of them or reaches `end`.

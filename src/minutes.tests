@@ -24,13 +24,15 @@ test "the first absent minute is the end of the run, or the start if it's outsid
   expect [-1, 0, 1, 2, 3, 4, 5].map(start => set.first_absent(start)) == [-1, 0, 3, 3, 3, 5, 5]
 }
 
-test "a run has to fit whole, between the start and the end" {
+test "a run has to fit whole, from the start on" {
   set = set_of([true, true, false, true, true, true])
-  expect set.first_run(0, 6, 2) == 0
-  expect set.first_run(1, 6, 2) == 3
-  expect set.first_run(0, 6, 3) == 3
-  expect set.first_run(0, 5, 3) is none
-  expect set.first_run(0, 6, each(4, Int.max_value())) is none
+  expect set.run_starts(2).spans == set_of([true, false, false, true, true]).spans
+  expect set.run_starts(2).first_present(0) == 0
+  expect set.run_starts(2).first_present(1) == 3
+  expect set.run_starts(2).first_present(4) == 4
+  expect set.run_starts(3).first_present(0) == 3
+  expect set.run_starts(3).first_present(4) is none
+  expect set.run_starts(each(4, Int.max_value())).first_present(0) is none
 }
 
 test "collecting skips the gaps, and stops when it has enough or reaches the end" {

@@ -51,7 +51,7 @@ pub spec fn Plan.is_for(self, tasks: [Task], sea: Sea) -> Bool {
 pub fn Plan.new(tasks: [Task], take sea: Sea) -> Plan {
   claim result.is_for(tasks, old sea)
 
-  stages = tasks.map(task => Stage { task, workable: sea.workable_minutes(task.limits) })
+  stages = tasks.map(task => Stage.new(task, sea.workable_minutes(task.limits)))
   Plan { stages, recorded: sea.recorded_minutes(), measured_waves: sea.waves.known_minutes(), sea }
 }
 

@@ -2,8 +2,26 @@
 import ./job { Task }
 import ./minutes { Minute, MinuteSet }
 
-// A task, and the minutes in which the sea is within its limits.
-pub data Stage { task: Task, workable: MinuteSet }
+// A task, the minutes in which the sea is within its limits, and those in which a spell of work on
+// it can start. All replays share the starts, so none has to search the record for a window.
+pub type Stage {
+  pub readonly task: Task,
+  pub readonly workable: ProofOnly<MinuteSet>,
+  pub readonly starts: MinuteSet,
+}
+  claim every start: Int { @starts.has(start) == @has_room(start) }
+
+// Says whether the task's shortest spell would be within its limits, if it began at `start`.
+pub spec fn Stage.has_room(self, start: Int) -> Bool {
+  @workable.has_all(start, start + if @task.can_pause { 1 } else { @task.minutes })
+}
+
+pub fn Stage.new(task: Task, workable: MinuteSet) -> Stage {
+  claim identical(result.task, task) and identical(result.workable, workable)
+
+  starts = workable.run_starts(if task.can_pause { 1 } else { task.minutes })
+  Stage { task, workable: proof_only(workable), starts }
+}
 
 // The time that one replay spends on one task, from when it's ready for it until `end`.
 pub data Turn { ready: Minute, end: Minute, working: Size, waiting: Size }
@@ -41,8 +59,8 @@ pub fn Stage.work(self, ready: Minute, deadline: Minute) -> Turn {
   claim result.working == @task.minutes or result.end == deadline
 
   (end, working) = if @task.can_pause {
-    @workable.collect(ready, deadline, @task.minutes)
-  } else if @workable.first_run(ready, deadline, @task.minutes) is some(start) {
+    @starts.collect(ready, deadline, @task.minutes)
+  } else if @starts.first_present(ready) is some(start) and deadline - start >= @task.minutes {
     (start + @task.minutes, @task.minutes)
   } else {
     (deadline, 0)
