@@ -5,7 +5,15 @@ import ./series { Level }
 
 pub type Length = Int where it >= 1  // in minutes
 
-pub data Task { name: Text, minutes: Length, limits: Limits, can_pause: Bool }
+pub type UpToAWeek = Int where 0 <= it <= 10_080, "must be from 0 to 10080"  // in minutes
+
+pub data Task {
+  name: Text,
+  minutes: Length,
+  limits: Limits,
+  can_pause: Bool,
+  setup: UpToAWeek = 0,  // Each spell of work begins with this, which doesn't advance the task.
+}
 
 pub data NoTasks {}
 
@@ -22,12 +30,14 @@ data Row is csv.Csv {
   max_wave_m: Level,
   max_current_m_s: Level,
   can_pause: Answer,
+  setup_minutes: UpToAWeek?,
 }
 
 pub fn parse(text: Str) -> List<Task> {
   claim if succeeds { not result.is_empty() }
 
-  rows = csv.decode<Row>(text, ',', csv.RecordOptions { trim_cells: true })
+  options = csv.RecordOptions { allow_missing: ["setup_minutes"], trim_cells: true }
+  rows = csv.decode<Row>(text, ',', options)
   if rows.is_empty() { fail NoTasks {} }
 
   rows.map(row => Task {
@@ -35,5 +45,6 @@ pub fn parse(text: Str) -> List<Task> {
     minutes: row.minutes,
     limits: Limits { wave: row.max_wave_m, current: row.max_current_m_s },
     can_pause: row.can_pause is :yes,
+    setup: row.setup_minutes else 0,
   })
 }

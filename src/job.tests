@@ -39,3 +39,18 @@ test "a job needs tasks, and every column" {
   expect problem("task,minutes,max_wave_m,can_pause\nWeld,60,1.5,no")
     == "max_current_m_s: there's no column with this name, on line 1"
 }
+
+const with_setup = header.replace("\n", ",setup_minutes\n")
+
+test "a set-up is a whole number up to a week, and a blank is 0" {
+  rows = ["", " ", "0", " 30 ", "10080"].map(cell => "Weld,60,1.5,0.5,no,{cell}\n")
+  expect parse(with_setup + rows.join("")).map(task => Int(task.setup)) == [0, 0, 0, 30, 10_080]
+}
+
+test "any other set-up is reported with its line and column" {
+  expect problem(with_setup + "Clean,150,1.5,0.5,yes,{each("10081", "-1")}")
+    == "setup_minutes: must be from 0 to 10080, on line 2"
+
+  message = problem(with_setup + "Clean,150,1.5,0.5,yes,{each("1.5", "1h", "1e2", "9".repeat(20))}")
+  expect message.starts_with("setup_minutes: ") and message.ends_with(", on line 2")
+}

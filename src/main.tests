@@ -389,3 +389,54 @@ test "the top of the report says when missing data cut off too many replays" {
       .starts_with("Replayed the job from 10 starting dates, and 10 finished.\n{crossed} 2.\n\n")
   })
 }
+
+// ## Set-ups
+
+fn run_job(more_columns: Str, rows: Str, options: Str = "") -> CommandResult {
+  write_file("dived.csv", header.replace("\n", ",{more_columns}\n") + rows)
+  run_command("dived.csv {one_date} {options} --csv out.csv")
+}
+
+// Returns the first replay's whole row, with each task's wait.
+fn first_row() -> Text {
+  saved = read_file("out.csv") else panic("the CSV was saved")
+  saved.lines()[1]
+}
+
+// The tide is too strong from 02:00 until 04:00, and from 05:00 until 07:00.
+fn run_in_two_tides(minutes: Int, can_pause: Str, setup: Str) -> CommandResult {
+  serve_calm_june()
+  serve("currents", "0.1 0.1 0.1 0.9 0.1 0.1 0.9 " + "0.1 ".repeat(30 * 24 - 7))
+  run_job("setup_minutes", "Clean,{minutes},1.5,0.5,{can_pause},{setup}\n")
+}
+
+test "a task that can pause sets up again in each spell" {
+  with_servers(() => {
+    result = run_in_two_tides(150, "yes", "30")
+    expect result.exit_code == 0 and first_row() == "2021-06-01,finished,480,240,240,240"
+    expect result.stdout.contains("No waiting               0d 03h 00m")
+    expect run_in_two_tides(150, "yes", "59").exit_code == 0
+    expect first_row() == "2021-06-01,finished,567,327,240,240"
+    expect run_in_two_tides(150, "yes", "60").exit_code == 0
+    expect first_row() == "2021-06-01,finished,570,270,300,300"
+  })
+}
+
+test "a task that can't pause sets up as part of its window" {
+  with_servers(() => {
+    (setup, totals) = each(("20", "120,120,0,0"), ("21", "541,121,420,420"))
+    result = run_in_two_tides(100, "no", setup)
+    expect result.exit_code == 0 and first_row() == "2021-06-01,finished,{totals}"
+  })
+}
+
+test "a set-up that's too long exits with 2, and no server is called" {
+  with_servers(() => {
+    expect run_job("setup_minutes", "Clean,150,1.5,0.5,yes,10081\n") == CommandResult {
+      exit_code: 2,
+      stderr: "days-lost: dived.csv: setup_minutes: must be from 0 to 10080, on line 2\n",
+    }
+
+    expect Peers.respond never called
+  })
+}

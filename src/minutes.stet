@@ -123,6 +123,15 @@ pub spec fn MinuteSet.count(self, start: Int, end: Int) -> Int {
   if end <= start { 0 } else { @count(start, end - 1) + Int(@has(end - 1)) }
 }
 
+// Counts the unbroken runs that those minutes make.
+pub spec fn MinuteSet.count_runs(self, start: Int, end: Int) -> Int {
+  claim 0 <= result <= @count(start, end)
+  decreases max(end - start, 0)
+
+  if end <= start { return 0 }
+  @count_runs(start, end - 1) + Int(@has(end - 1) and (end - 1 == start or not @has(end - 2)))
+}
+
 // Returns each minute that begins `length` minutes in a row of the set.
 pub fn MinuteSet.run_starts(self, length: Int) -> MinuteSet {
   require length >= 1
@@ -139,14 +148,15 @@ pub fn MinuteSet.run_starts(self, length: Int) -> MinuteSet {
 }
 
 // Collects the set's minutes from `start` on, until it has `wanted` of them or reaches `end`.
-// Returns where it stopped, and how many it has.
-pub fn MinuteSet.collect(self, start: Minute, end: Minute, wanted: Int) -> (Minute, Int) {
+// Returns where it stopped, how many it has, and how many runs they came from.
+pub fn MinuteSet.collect(self, start: Minute, end: Minute, wanted: Int) -> (Minute, Int, Int) {
   proved require wanted >= 1 and start <= end
   claim start <= result.0 <= end
   claim result.1 == @count(start, result.0) and result.1 <= wanted
+  claim result.2 == @count_runs(start, result.0)
   claim if result.1 == wanted { @has(result.0 - 1) } else { result.0 == end }
 
-  var now = start, collected = 0
+  var now = start, collected = 0, runs = 0
   for i in @first_span_after(start)..@spans.size {
     invariant start <= now <= end and collected == @count(start, now) and collected < wanted
     invariant now == end or every j, span in @spans { (j < i) == (span.end <= now) }
@@ -158,11 +168,12 @@ pub fn MinuteSet.collect(self, start: Minute, end: Minute, wanted: Int) -> (Minu
     proof count_over_run(self, start, first, first + taken)
     now = first + taken
     collected += taken
-    if collected == wanted { return (now, collected) }
+    runs += 1
+    if collected == wanted { return (now, collected, runs) }
   }
 
   proof count_over_gap(self, start, now, end)  // The set has nothing more before `end`.
-  (end, collected)
+  (end, collected, runs)
 }
 
 // Returns the position of the first span that isn't over by `minute`.

@@ -37,8 +37,8 @@ test "a run has to fit whole, from the start on" {
 
 test "collecting skips the gaps, and stops when it has enough or reaches the end" {
   set = set_of([true, true, false, true, true, true])
-  expect set.collect(0, 9, 2) == (2, 2)
-  expect set.collect(1, 9, 3) == (5, 3)
-  expect set.collect(0, 4, 4) == (4, 3)
-  expect set.collect(0, 9, Int.max_value()) == (9, 5)
+  expect set.collect(0, 9, 2) == (2, 2, 1)
+  expect set.collect(1, 9, 3) == (5, 3, 2)
+  expect set.collect(0, 4, 4) == (4, 3, 2)
+  expect set.collect(0, 9, Int.max_value()) == (9, 5, 2)
 }

@@ -28,6 +28,7 @@ pub type Replay {
   pub readonly end: Minute,
   pub readonly working: Size,
   pub readonly waiting: Size,
+  pub readonly repeated_setup: Size,  // the part of `working` in set-ups after each task's first
   pub readonly turns: List<Turn>,
   pub readonly ending: Ending,
   pub readonly crossed_bridged_gap: Bool,
@@ -60,12 +61,12 @@ pub spec fn Plan.allows(self, start: Int, turns: [Turn]) -> Bool {
   turns.size <= @stages.size and every i, turn in turns {
     @stages[i].allows(turn)
       and turn.ready == (if i == 0 { start } else { turns[i - 1].end })
-      and (i == 0 or turns[i - 1].working == @stages[i - 1].task.minutes)
+      and (i == 0 or turns[i - 1].progress == @stages[i - 1].task.minutes)
   }
 }
 
 pub spec fn Plan.is_done_by(self, turns: [Turn]) -> Bool {
-  turns.size == @stages.size and every i, turn in turns { turn.working == @stages[i].task.minutes }
+  turns.size == @stages.size and every i, turn in turns { turn.progress == @stages[i].task.minutes }
 }
 
 // All of the rules for a replay.
@@ -89,26 +90,30 @@ pub spec fn Plan.ends_rightly(self, replay: Replay) -> Bool {
 pub fn Plan.replay(self, start: Minute) -> Replay {
   claim result.start == start and @is_followed_by(result)
 
-  // It ends when its last turn does, and one that finished has done all of the job's minutes.
+  // It ends when its last turn does, and one that finished has done all of the job's minutes and
+  // set up once for each task, apart from its repeated set-ups.
   claim result.end == (result.turns.last()?.end else start)
-  claim if result.ending is :finished { result.working == @stages.sum(each => each.task.minutes) }
+  claim if result.ending is :finished {
+    result.working - result.repeated_setup
+      == @stages.sum(each => each.task.setup + each.task.minutes)
+  }
 
   // Nobody is caught by the sea partway through a task that can't pause.
   claim every i, turn in result.turns {
     task = @stages[i].task
     if not task.can_pause and turn.working > 0 {
-      turn.end - task.minutes >= turn.ready and every minute in turn.end - task.minutes..turn.end {
-        @sea.is_within(task.limits, minute)
-      }
+      began = turn.end - task.minutes - task.setup
+      began >= turn.ready
+        and every minute in began..turn.end { @sea.is_within(task.limits, minute) }
     }
   }
 
   deadline = @recorded.first_absent(start)
   var turns = List<Turn>(), now = start, ending = Ending.finished
-  var working: Size = 0, waiting: Size = 0
+  var working: Size = 0, waiting: Size = 0, repeated_setup: Size = 0
   for done, next in @stages {
     invariant turns.size == done and @allows(start, turns) and ending is :finished
-    invariant every i, turn in turns { turn.working == @stages[i].task.minutes }
+    invariant every i, turn in turns { turn.progress == @stages[i].task.minutes }
     invariant start <= now <= deadline
       and now == if done == 0 { start } else { turns[done - 1].end }
     invariant working == turns.sum(turn => turn.working)
@@ -119,7 +124,11 @@ pub fn Plan.replay(self, start: Minute) -> Replay {
     now = turn.end
     working += turn.working
     waiting += turn.waiting
-    if turn.working < next.task.minutes {
+    if turn.progress > 0 {
+      repeated_setup += turn.working - turn.progress - next.task.setup
+    }
+
+    if turn.progress < next.task.minutes {
       ending = if @recorded.has_any_from(now) { :missing_data } else { :end_of_record }
       break
     }
@@ -127,5 +136,5 @@ pub fn Plan.replay(self, start: Minute) -> Replay {
 
   // All of its minutes are recorded, so any whose waves weren't measured were bridged.
   crossed_bridged_gap = @measured_waves.first_absent(start) < now
-  Replay { start, end: now, working, waiting, turns, ending, crossed_bridged_gap }
+  Replay { start, end: now, working, waiting, repeated_setup, turns, ending, crossed_bridged_gap }
 }

@@ -18,8 +18,8 @@ fn totals(replay: Replay) -> (Ending, Int, Int) { (replay.ending, replay.working
 test "each task waits for its own limits" {
   replay = plan_for([1.5, 1.5, 1.5, 0.5]).replay(0)
   expect replay.turns == [
-    Turn { ready: 0, end: 70, working: 50, waiting: 20 },
-    Turn { ready: 70, end: 215, working: 35, waiting: 110 },
+    Turn { ready: 0, end: 70, working: 50, waiting: 20, progress: 50 },
+    Turn { ready: 70, end: 215, working: 35, waiting: 110, progress: 35 },
   ]
   expect totals(replay) == (:finished, 85, 130) and replay.duration() == 215
 }
@@ -62,7 +62,8 @@ type Step = Int where 0 <= it <= 11
 type Small = Int where 1 <= it <= 6
 type SmallGap = Int where 0 <= it <= 12
 data Record { interval: Small, start: Small, steps: [Step; 24] }
-data Work { minutes: Small, wave: Small, current: Small, can_pause: Bool }
+type Brief = Int where 0 <= it <= 4
+data Work { minutes: Small, wave: Small, current: Small, can_pause: Bool, setup: Brief }
 
 fn level_of(step: Step) -> Level? {
   if step == 11 { none } else { F64(max(step - 4, 0)) }
@@ -80,36 +81,49 @@ fn Record.level_at(self, minute: Int, max_gap: Int = 0) -> Level? {
 
 data Records { waves: Record, currents: Record, max_gap: SmallGap }
 
-fn model(records: Records, works: [Work], start: Int) -> (Ending, Int, Int) {
-  var now = start, working = 0, waiting = 0
-  for work in works {
-    var left: Int = work.minutes
+fn Records.suits(self, work: Work, start: Int, length: Int) -> Bool {
+  List.filled_by(length, i => start + i).all(minute => {
+    @waves.level_at(minute, @max_gap) is some(wave)
+      and @currents.level_at(minute) is some(current)
+      and wave <= F64(work.wave)
+      and current <= F64(work.current)
+  })
+}
+
+data Outcome { ending: Ending = :finished, working: Int = 0, again: Int = 0, waits: List<Int> = [] }
+
+fn model(records: Records, works: [Work], start: Int) -> Outcome {
+  var now = start, outcome = Outcome {}
+  for position, work in works {
+    outcome.waits.push(0)
+    var left: Int = work.minutes, spell = 0  // `spell` is how long it has worked without a break.
     while left > 0 {
       if not records.has(now) {
         has_more = List.filled_by(200, i => now + i).any(later => records.has(later))
-        return (if has_more { :missing_data } else { :end_of_record }, working, waiting)
+        outcome.ending = if has_more { :missing_data } else { :end_of_record }
+        return outcome
       }
 
-      needed = List.filled_by(if work.can_pause { 1 } else { left }, i => now + i)
-      can_work = needed.all(minute => {
-        records.waves.level_at(minute, records.max_gap) is some(wave)
-          and records.currents.level_at(minute) is some(current)
-          and wave <= F64(work.wave)
-          and current <= F64(work.current)
-      })
-
-      if can_work {
-        working += 1
-        left -= 1
+      needed = if spell > 0 {
+        1
       } else {
-        waiting += 1
+        work.setup + if work.can_pause { 1 } else { left }
+      }
+
+      if records.suits(work, now, needed) {
+        outcome.working += 1
+        if spell >= work.setup { left -= 1 } else if left < work.minutes { outcome.again += 1 }
+        spell += 1
+      } else {
+        outcome.waits[position] += 1
+        spell = 0
       }
 
       now += 1
     }
   }
 
-  (:finished, working, waiting)
+  outcome
 }
 
 fn Records.has(self, minute: Int) -> Bool {
@@ -125,13 +139,17 @@ test "replays match the model" (waves: Record, currents: Record, works: List<Wor
   }
 
   tasks = works.map(work => {
-    task_of("Task", work.minutes, F64(work.wave), F64(work.current), work.can_pause)
+    plain = task_of("Task", work.minutes, F64(work.wave), F64(work.current), work.can_pause)
+    Task { ..plain, setup: work.setup }
   })
 
   plan = Plan.new(tasks, sea)
   for start in 0..60 by 3 {
     replay = plan.replay(start)
-    expect totals(replay) == model(records, works, start)
+    expected = model(records, works, start)
+    expect totals(replay) == (expected.ending, expected.working, expected.waits.sum())
+    expect replay.turns.map(turn => Int(turn.waiting)) == expected.waits
+    expect replay.repeated_setup == expected.again
     spent = List.filled_by(replay.duration(), i => start + i)
     expect replay.crossed_bridged_gap == spent.any(minute => waves.level_at(minute) is none)
   }

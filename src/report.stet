@@ -57,7 +57,7 @@ fn durations(finished: [Trial]) -> Text {
   worst = finished[trials.find_longest(finished) else panic("some replay finished")]
   rows: List<List<Text>> = [
     ["Finished replays", "Duration", "Vessel days"],
-    duration_row("No waiting", worst.replay.working),
+    duration_row("No waiting", worst.replay.working - worst.replay.repeated_setup),
     duration_row("Typical (P{typical})", duration_at(finished, typical)),
     duration_row("Bad year (P{bad_year})", duration_at(finished, bad_year)),
     duration_row("Worst (from {worst.date})", worst.replay.duration()),

@@ -13,41 +13,74 @@ pub type Stage {
 
 // Says whether the task's shortest spell would be within its limits, if it began at `start`.
 pub spec fn Stage.has_room(self, start: Int) -> Bool {
-  @workable.has_all(start, start + if @task.can_pause { 1 } else { @task.minutes })
+  @workable.has_all(start, start + @task.setup + if @task.can_pause { 1 } else { @task.minutes })
 }
 
 pub fn Stage.new(task: Task, workable: MinuteSet) -> Stage {
   claim identical(result.task, task) and identical(result.workable, workable)
 
-  starts = workable.run_starts(if task.can_pause { 1 } else { task.minutes })
+  least_progress = if task.can_pause { 1 } else { task.minutes }
+  starts = match least_progress.checked_add(task.setup) {
+    some(shortest_spell) => workable.run_starts(shortest_spell)
+    none => MinuteSet.new()  // No record is that long.
+  }
+
   Stage { task, workable: proof_only(workable), starts }
 }
 
-// The time that one replay spends on one task, from when it's ready for it until `end`.
-pub data Turn { ready: Minute, end: Minute, working: Size, waiting: Size }
+// The time that one replay spends on one task, from when it's ready for it until `end`. `progress`
+// is the part of `working` that advanced the task, and the rest went on set-ups.
+pub data Turn { ready: Minute, end: Minute, working: Size, waiting: Size, progress: Size }
 
-// The rules for a turn. It did the whole task if `working` is the task's length.
+// The rules for a turn. It did the whole task if `progress` is the task's length.
 pub spec fn Stage.allows(self, turn: Turn) -> Bool {
   turn.working + turn.waiting == turn.end - turn.ready
     and if @task.can_pause { @allows_with_pauses(turn) } else { @allows_unbroken(turn) }
 }
 
-// It works in every workable minute and no other, and ends as soon as the task is done.
-pub spec fn Stage.allows_with_pauses(self, turn: Turn) -> Bool {
-  turn.working == @workable.count(turn.ready, turn.end)
-    and turn.working <= @task.minutes
-    and (turn.working < @task.minutes or @workable.has(turn.end - 1))
+// Says whether the minute is workable, and so was a whole set-up just before it, since `ready`.
+pub spec fn Stage.is_set_up(self, ready: Int, minute: Int) -> Bool {
+  minute - @task.setup >= ready and @workable.has_all(minute - @task.setup, minute + 1)
 }
 
-// It does all of the task in the first window that's long enough, or else never starts it.
+// Counts those minutes up to `end`.
+pub spec fn Stage.count_set_up(self, ready: Int, end: Int) -> Int {
+  decreases max(end - ready, 0)
+
+  if end <= ready {
+    0
+  } else {
+    @count_set_up(ready, end - 1) + Int(@is_set_up(ready, end - 1))
+  }
+}
+
+// Counts the unbroken runs that they make.
+pub spec fn Stage.count_spells(self, ready: Int, end: Int) -> Int {
+  decreases max(end - ready, 0)
+
+  if end <= ready { return 0 }
+  @count_spells(ready, end - 1) + Int(@is_set_up(ready, end - 1) and not @is_set_up(ready, end - 2))
+}
+
+// It advances in every minute that it can be set up for, and no other. It sets up once in each
+// spell, and ends as soon as the task is done.
+pub spec fn Stage.allows_with_pauses(self, turn: Turn) -> Bool {
+  turn.progress == @count_set_up(turn.ready, turn.end)
+    and turn.working == turn.progress + @task.setup * @count_spells(turn.ready, turn.end)
+    and turn.progress <= @task.minutes
+    and (turn.progress < @task.minutes or @is_set_up(turn.ready, turn.end - 1))
+}
+
+// It sets up and does all of the task from the first minute that it can start in, or else never
+// starts it.
 pub spec fn Stage.allows_unbroken(self, turn: Turn) -> Bool {
-  length = @task.minutes
+  length = @task.setup + @task.minutes
   first_window = turn.end - length
-  (every start in turn.ready..first_window { not @workable.has_all(start, start + length) })
-    and if first_window >= turn.ready and @workable.has_all(first_window, turn.end) {
-      turn.working == length
+  (every start in turn.ready..first_window { not @starts.has(start) })
+    and if first_window >= turn.ready and @starts.has(first_window) {
+      turn.progress == @task.minutes and turn.working == length
     } else {
-      turn.working == 0
+      turn.progress == 0 and turn.working == 0
     }
 }
 
@@ -56,15 +89,25 @@ pub fn Stage.work(self, ready: Minute, deadline: Minute) -> Turn {
   proved require ready <= deadline
   claim result.ready == ready and ready <= result.end <= deadline
   claim @allows(result)
-  claim result.working == @task.minutes or result.end == deadline
+  claim result.progress == @task.minutes or result.end == deadline
 
-  (end, working) = if @task.can_pause {
-    @starts.collect(ready, deadline, @task.minutes)
-  } else if @starts.first_present(ready) is some(start) and deadline - start >= @task.minutes {
-    (start + @task.minutes, @task.minutes)
+  (end, progress, spells) = if @task.can_pause {
+    @work_with_pauses(ready, deadline)
+  } else if @starts.first_present(ready) is some(start)
+      and deadline - start - @task.setup >= @task.minutes {
+    (start + @task.setup + @task.minutes, @task.minutes, 1)
   } else {
-    (deadline, 0)
+    (deadline, 0, 0)
   }
 
-  Turn { ready, end, working, waiting: end - ready - working }
+  working = progress + @task.setup * spells
+  Turn { ready, end, working, waiting: end - ready - working, progress }
+}
+
+// Returns where it stopped, its progress and the number of spells. A minute advances the task just
+// if a spell could have started one set-up earlier, so each run of starts is one spell.
+fn Stage.work_with_pauses(self, ready: Minute, deadline: Minute) -> (Minute, Int, Int) {
+  if deadline - ready <= @task.setup { return (deadline, 0, 0) }
+  (stop, progress, spells) = @starts.collect(ready, deadline - @task.setup, @task.minutes)
+  (stop + @task.setup, progress, spells)
 }
