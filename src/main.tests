@@ -414,7 +414,15 @@ test "a task that can pause sets up again in each spell" {
   with_servers(() => {
     result = run_in_two_tides(150, "yes", "30")
     expect result.exit_code == 0 and first_row() == "2021-06-01,finished,480,240,240,240"
-    expect result.stdout.contains("No waiting               0d 03h 00m")
+    expect result.stdout.contains("""
+      No waiting               0d 03h 00m            1
+      Typical (P50)            0d 08h 00m            1
+      Bad year (P90)           0d 08h 00m            1
+      Worst (from 2021-06-01)  0d 08h 00m            1
+      Mean time lost to setting up again: 0d 01h 00m.
+
+      Waiting for task
+      """)
     expect run_in_two_tides(150, "yes", "59").exit_code == 0
     expect first_row() == "2021-06-01,finished,567,327,240,240"
     expect run_in_two_tides(150, "yes", "60").exit_code == 0
@@ -427,6 +435,15 @@ test "a task that can't pause sets up as part of its window" {
     (setup, totals) = each(("20", "120,120,0,0"), ("21", "541,121,420,420"))
     result = run_in_two_tides(100, "no", setup)
     expect result.exit_code == 0 and first_row() == "2021-06-01,finished,{totals}"
+    expect result.stdout.contains("\nMean time lost to setting up again: 0d 00h 00m.\n")
+  })
+}
+
+test "set-ups that are all blank or 0 change nothing in the report" {
+  with_servers(() => {
+    rows = "Clean,180,2.5,0.5,yes,0\nWeld,90,1.5,0.3,no,\n"
+    write_file("job.csv", header.replace("\n", ",setup_minutes\n") + rows)
+    expect run_command(june) == CommandResult { stdout: june_report }
   })
 }
 

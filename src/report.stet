@@ -14,6 +14,7 @@ pub fn summary(tasks: [Task], season: Season, all: [Trial], is_bridging: Bool = 
 
   // The durations and the ranking are drawn from all of the finished replays, and no others.
   claim before durations(given) { are_the_finished(given, all) }
+  claim before setting_up_again(given) { are_the_finished(given, all) }
   claim before waiting(_, given) { are_the_finished(given, all) }
 
   finished = all.filter(trial => trial.is_finished())
@@ -28,7 +29,9 @@ pub fn summary(tasks: [Task], season: Season, all: [Trial], is_bridging: Bool = 
 
   var sections: List<Text> = [top]
   if not finished.is_empty() {
-    sections.append([durations(finished), waiting(tasks, finished), seasons(season, all)])
+    var figures = durations(finished)
+    if tasks.any(task => task.setup > 0) { figures.add(setting_up_again(finished)) }
+    sections.append([figures, waiting(tasks, finished), seasons(season, all)])
   }
 
   if finished.size < all.size { sections.push(unfinished(tasks, all)) }
@@ -78,6 +81,13 @@ fn vessel_days(minutes: Int) -> Int {
   claim (result - 1) * minutes_per_day < minutes <= result * minutes_per_day
 
   minutes.ceil_div(minutes_per_day)
+}
+
+fn setting_up_again(finished: [Trial]) -> Text {
+  require 1 <= finished.size <= calendar.max_dates
+
+  total = finished.sum(trial => trial.replay.repeated_setup)
+  "Mean time lost to setting up again: {days_and_time(rounded(total, finished.size))}.\n"
 }
 
 fn waiting(tasks: [Task], finished: [Trial]) -> Text {

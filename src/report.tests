@@ -156,3 +156,18 @@ test "tasks that tie keep the job's order, and means and shares are rounded to t
 
     """
 }
+
+test "the time lost to setting up again is a rounded mean of the finished replays" {
+  // The first day's replay sets up twice, and the second's once. The third's sets up twice, and
+  // then runs into the end of the record.
+  currents = List<Level?>.filled_by(2 * 1440 + 25, minute => {
+    if minute == 10 or minute == 2 * 1440 + 10 { 0.9 } else { 0.1 }
+  })
+
+  tasks = [Task { ..task_of("Cut", 30, 1.0, 0.5, can_pause: true), setup: 5 }]
+  sea = Sea { waves: series_of(3 * 1440, [0.5]), currents: series_of(1, currents) }
+  all = trials.run(Plan.new(tasks, sea), [0, 1, 2].map(day => Date.from_day_number(day)))
+  expect summary(tasks, calendar.all_year, all)
+    .contains("Mean time lost to setting up again: 0d 00h 03m.")
+  expect not summary(tasks, calendar.all_year, all[2..]).contains("setting up")
+}
