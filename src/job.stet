@@ -12,7 +12,15 @@ pub data Task {
   minutes: Length,
   limits: Limits,
   can_pause: Bool,
-  setup: UpToAWeek = 0,  // Each spell of work begins with this, which doesn't advance the task.
+  setup: UpToAWeek = 0,     // Each spell of work begins with this, which doesn't advance the task.
+  link: UpToAWeek? = none,  // It has to start at most this long after the task before it ends.
+}
+
+// Says whether each link joins two tasks that can't pause.
+pub spec fn has_valid_links(tasks: [Task]) -> Bool {
+  every i, task in tasks {
+    task.link is none or (i > 0 and not task.can_pause and not tasks[i - 1].can_pause)
+  }
 }
 
 pub data NoTasks {}

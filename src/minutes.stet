@@ -91,6 +91,14 @@ pub fn MinuteSet.first_absent(self, start: Minute) -> Minute {
   if span.start <= start { span.end } else { start }
 }
 
+// Returns the first minute from which the set has every one up to `end`.
+fn MinuteSet.unbroken_since(self, end: Minute) -> Minute {
+  claim result <= end and not @has(result - 1) and @has_all(result, end)
+
+  span = @spans.get(@spans.partition_point(span => span.end < end)) else return end
+  min(span.start, end)
+}
+
 // Returns the first minute from `start` on that's in the set.
 pub fn MinuteSet.first_present(self, start: Minute) -> Minute? {
   claim if result is some(first) { first >= start and @has(first) }
@@ -145,6 +153,42 @@ pub fn MinuteSet.run_starts(self, length: Int) -> MinuteSet {
   }
 
   starts
+}
+
+// Says whether the set has a minute from `delay` to `delay + slack` after `start`, and `path` has
+// all of those on the way there.
+pub spec fn MinuteSet.is_in_reach(
+  self,
+  start: Int,
+  delay: Int,
+  slack: Int,
+  path: MinuteSet,
+) -> Bool {
+  any minute in start + delay..=start + delay + slack {
+    @has(minute) and path.has_all(start, minute)
+  }
+}
+
+// Returns each minute from which the set is in reach.
+pub fn MinuteSet.approaches(self, delay: Int, slack: Size, path: MinuteSet) -> MinuteSet {
+  require delay >= 1
+  proved require every minute: Int {
+    if @has(minute) { path.has(minute) }
+  }
+
+  claim every start: Int { result.has(start) == @is_in_reach(start, delay, slack, path) }
+
+  var found = MinuteSet.new()
+  for span in @spans {
+    earliest = path.unbroken_since(span.start)
+    if span.end - earliest <= delay { continue }
+
+    var start = max(earliest, span.start - delay - slack)
+    if found.spans.last() is some(last) { start = max(start, last.end) }
+    found.append(Span { start, end: span.end - delay })
+  }
+
+  found
 }
 
 // Collects the set's minutes from `start` on, until it has `wanted` of them or reaches `end`.

@@ -42,3 +42,18 @@ test "collecting skips the gaps, and stops when it has enough or reaches the end
   expect set.collect(0, 4, 4) == (4, 3, 2)
   expect set.collect(0, 9, Int.max_value()) == (9, 5, 2)
 }
+
+test "the approaches to a set are the minutes from which it's in reach" (
+  flags: List<(Bool, Bool)>,
+) {
+  (delay, slack) = (each(1, 2, 5), each(0, 1, 4))
+  targets = flags.map(pair => pair.0 and pair.1)
+  path = flags.map(pair => pair.0 or pair.1)
+  expected = List.filled_by(flags.size, start => {
+    List.filled_by(slack + 1, i => start + delay + i).any(minute => {
+      targets.get(minute) == true and path[start..minute].all(is_in => is_in)
+    })
+  })
+
+  expect set_of(targets).approaches(delay, slack, set_of(path)).spans == set_of(expected).spans
+}

@@ -50,10 +50,19 @@ pub spec fn Plan.is_for(self, tasks: [Task], sea: Sea) -> Bool {
 }
 
 pub fn Plan.new(tasks: [Task], take sea: Sea) -> Plan {
+  proved require job.has_valid_links(tasks)
   claim result.is_for(tasks, old sea)
 
-  stages = tasks.map(task => Stage.new(task, sea.workable_minutes(task.limits)))
-  Plan { stages, recorded: sea.recorded_minutes(), measured_waves: sea.waves.known_minutes(), sea }
+  recorded = sea.recorded_minutes()
+  var stages = tasks.map(task => Stage.new(task, sea.workable_minutes(task.limits)))
+
+  // Going backward leaves each task just the starts from which the rest of its group can be done.
+  // So a replay can take the first start of each task in turn, and never has to go back.
+  for i in reverse 1..stages.size {
+    if tasks[i].link is some(link) { stages[i - 1].link_to(stages[i], link, recorded) }
+  }
+
+  Plan { stages, recorded, measured_waves: sea.waves.known_minutes(), sea }
 }
 
 // Says whether each turn keeps its task's rules, and begins when the task before it is done.

@@ -55,6 +55,32 @@ test "a replay crosses a bridged gap only if it spends a minute in the gap itsel
     == [false, true, true, false]
 }
 
+// Seal can be done in any of these waves, and Weld only in the calm ones.
+fn seal_and_weld(waves: [Level?], link: job.UpToAWeek, seal: job.Length = 60) -> Plan {
+  tasks = [
+    task_of("Seal", seal, 2.5, 0.5, can_pause: false),
+    Task { ..task_of("Weld", 60, 1.5, 0.5, can_pause: false), link },
+  ]
+  Plan.new(tasks, Sea { waves: series_of(60, waves), currents: series_of(6000, [0.1]) })
+}
+
+test "a link can't be kept across missing data" {
+  plan = seal_and_weld([2.0, none, 1.0, 1.0], link: 10_080)
+  expect totals(plan.replay(0)) == (:missing_data, 0, 60) and plan.replay(0).turns.size == 1
+  expect totals(plan.replay(120)) == (:finished, 120, 0)
+}
+
+test "a group isn't started if the record ends a minute too soon for it" {
+  plan = seal_and_weld([1.0, 1.0], link: each(0, 10_080))
+  expect totals(plan.replay(0)) == (:finished, 120, 0)
+  expect totals(plan.replay(1)) == (:end_of_record, 0, 119)
+}
+
+test "a group that has the longest task that a job can hold isn't started" {
+  plan = seal_and_weld([1.0, 1.0], link: 10_080, seal: Int.max_value())
+  expect totals(plan.replay(0)) == (:end_of_record, 0, 120)
+}
+
 // ## A model that goes a minute at a time
 
 // The last step is missing data. Many are calm, so that replays often finish.
@@ -63,7 +89,15 @@ type Small = Int where 1 <= it <= 6
 type SmallGap = Int where 0 <= it <= 12
 data Record { interval: Small, start: Small, steps: [Step; 24] }
 type Brief = Int where 0 <= it <= 4
-data Work { minutes: Small, wave: Small, current: Small, can_pause: Bool, setup: Brief }
+
+data Work {
+  minutes: Small,
+  wave: Small,
+  current: Small,
+  can_pause: Bool,
+  setup: Brief,
+  link: SmallGap?,
+}
 
 fn level_of(step: Step) -> Level? {
   if step == 11 { none } else { F64(max(step - 4, 0)) }
@@ -92,8 +126,36 @@ fn Records.suits(self, work: Work, start: Int, length: Int) -> Bool {
 
 data Outcome { ending: Ending = :finished, working: Int = 0, again: Int = 0, waits: List<Int> = [] }
 
+// Returns the link from the task at this position to the one before, if a job may have one there.
+fn link_at(works: [Work], position: Int) -> SmallGap? {
+  work = try works.get(position)
+  if work.can_pause or (try works.get(position - 1)).can_pause { none } else { work.link }
+}
+
+// Says whether a task that can't pause, and the rest of its group, can be done from this start. It
+// tries every timetable that keeps the links, apart from the dead ends that it has already found.
+fn Records.fits(
+  self,
+  works: [Work],
+  position: Int,
+  start: Int,
+  edit dead_ends: Set<(Int, Int)>,
+) -> Bool {
+  length = works[position].setup + works[position].minutes
+  if dead_ends.has((position, start)) or not @suits(works[position], start, length) { return false }
+
+  link = link_at(works, position + 1) else return true
+  for next in start + length..=start + length + link {
+    if not @has(next) { break }
+    if @fits(works, position + 1, next, edit dead_ends) { return true }
+  }
+
+  dead_ends.add((position, start))
+  false
+}
+
 fn model(records: Records, works: [Work], start: Int) -> Outcome {
-  var now = start, outcome = Outcome {}
+  var now = start, outcome = Outcome {}, dead_ends = Set<(Int, Int)>()
   for position, work in works {
     outcome.waits.push(0)
     var left: Int = work.minutes, spell = 0  // `spell` is how long it has worked without a break.
@@ -104,13 +166,15 @@ fn model(records: Records, works: [Work], start: Int) -> Outcome {
         return outcome
       }
 
-      needed = if spell > 0 {
-        1
+      can_work = if spell > 0 {
+        records.suits(work, now, 1)
+      } else if work.can_pause {
+        records.suits(work, now, work.setup + 1)
       } else {
-        work.setup + if work.can_pause { 1 } else { left }
+        records.fits(works, position, now, edit dead_ends)
       }
 
-      if records.suits(work, now, needed) {
+      if can_work {
         outcome.working += 1
         if spell >= work.setup { left -= 1 } else if left < work.minutes { outcome.again += 1 }
         spell += 1
@@ -130,17 +194,18 @@ fn Records.has(self, minute: Int) -> Bool {
   @waves.level_at(minute, @max_gap) is not none and @currents.level_at(minute) is not none
 }
 
-test "replays match the model" (waves: Record, currents: Record, works: List<Work>, gap: SmallGap) {
-  records = Records { waves, currents, max_gap: each(0, gap) }
+fn check_against_model(records: Records, works: [Work]) {
+  Records { waves, currents, .. } = records
   sea = Sea {
     waves: series_of(waves.interval, waves.steps.map(level_of), waves.start),
     currents: series_of(currents.interval, currents.steps.map(level_of), currents.start),
     max_wave_gap: records.max_gap,
   }
 
-  tasks = works.map(work => {
+  tasks = List.filled_by(works.size, i => {
+    work = works[i]
     plain = task_of("Task", work.minutes, F64(work.wave), F64(work.current), work.can_pause)
-    Task { ..plain, setup: work.setup }
+    Task { ..plain, setup: work.setup, link: link_at(works, i) }
   })
 
   plan = Plan.new(tasks, sea)
@@ -150,7 +215,22 @@ test "replays match the model" (waves: Record, currents: Record, works: List<Wor
     expect totals(replay) == (expected.ending, expected.working, expected.waits.sum())
     expect replay.turns.map(turn => Int(turn.waiting)) == expected.waits
     expect replay.repeated_setup == expected.again
+    for i, turn in replay.turns {
+      if link_at(works, i) is some(link) { expect turn.progress > 0 and turn.waiting <= link }
+    }
+
     spent = List.filled_by(replay.duration(), i => start + i)
     expect replay.crossed_bridged_gap == spent.any(minute => waves.level_at(minute) is none)
   }
+}
+
+test "replays match the model" (waves: Record, currents: Record, works: List<Work>, gap: SmallGap) {
+  check_against_model(Records { waves, currents, max_gap: each(0, gap) }, works)
+}
+
+// Few of those jobs get as far as a link that holds a task back, and many of these do.
+test "groups match the model" (waves: Record, works: [(Work, Brief); 3], gap: SmallGap) {
+  slack = Record { interval: 6, start: 1, steps: [0; 24] }
+  group = works.map(((work, link)) => Work { ..work, can_pause: false, link })
+  check_against_model(Records { waves, currents: slack, max_gap: each(gap, 12) }, group)
 }

@@ -1,5 +1,5 @@
 // How one task is done, once the vessel is ready for it.
-import ./job { Task }
+import ./job { Task, UpToAWeek }
 import ./minutes { Minute, MinuteSet }
 
 // A task, the minutes in which the sea is within its limits, and those in which a spell of work on
@@ -9,7 +9,10 @@ pub type Stage {
   pub readonly workable: ProofOnly<MinuteSet>,
   pub readonly starts: MinuteSet,
 }
-  claim every start: Int { @starts.has(start) == @has_room(start) }
+  // A link can rule out more starts, but only for a task that can't pause.
+  claim every start: Int {
+    if @starts.has(start) { @has_room(start) } else { not (@task.can_pause and @has_room(start)) }
+  }
 
 // Says whether the task's shortest spell would be within its limits, if it began at `start`.
 pub spec fn Stage.has_room(self, start: Int) -> Bool {
@@ -18,14 +21,35 @@ pub spec fn Stage.has_room(self, start: Int) -> Bool {
 
 pub fn Stage.new(task: Task, workable: MinuteSet) -> Stage {
   claim identical(result.task, task) and identical(result.workable, workable)
+  claim every start: Int { result.starts.has(start) == result.has_room(start) }
 
+  starts = shortest_spell(task).map(length => workable.run_starts(length)) else MinuteSet.new()
+  Stage { task, workable: proof_only(workable), starts }
+}
+
+// Returns none if that's too long for an Int, and so for any record.
+fn shortest_spell(task: Task) -> Int? {
   least_progress = if task.can_pause { 1 } else { task.minutes }
-  starts = match least_progress.checked_add(task.setup) {
-    some(shortest_spell) => workable.run_starts(shortest_spell)
-    none => MinuteSet.new()  // No record is that long.
+  least_progress.checked_add(task.setup)
+}
+
+// Keeps only the starts that let `next` start within `link` minutes of this task's end, with no
+// missing data on the way.
+pub fn Stage.link_to(edit self, next: Stage, link: UpToAWeek, recorded: MinuteSet) {
+  proved require not @task.can_pause
+  proved require every minute: Int {
+    if next.starts.has(minute) { recorded.has(minute) }
   }
 
-  Stage { task, workable: proof_only(workable), starts }
+  claim identical(@task, old @task) and identical(@workable, old @workable)
+  claim every start: Int {
+    @starts.has(start)
+      == ((old @starts).has(start)
+        and next.starts.is_in_reach(start, @task.setup + @task.minutes, link, recorded))
+  }
+
+  length = shortest_spell(@task) else return
+  @starts = @starts.intersection(next.starts.approaches(length, link, recorded))
 }
 
 // The time that one replay spends on one task, from when it's ready for it until `end`. `progress`
