@@ -1,5 +1,6 @@
 // The job file: a CSV with a row for each task, in the order that they're done.
 import csv
+import error
 import ./sea { Limits }
 import ./series { Level }
 
@@ -39,20 +40,57 @@ data Row is csv.Csv {
   max_current_m_s: Level,
   can_pause: Answer,
   setup_minutes: UpToAWeek?,
+  start_within_minutes: UpToAWeek?,
 }
 
-pub fn parse(text: Str) -> List<Task> {
-  claim if succeeds { not result.is_empty() }
+const optional_columns: [Str] = ["setup_minutes", "start_within_minutes"]
 
-  options = csv.RecordOptions { allow_missing: ["setup_minutes"], trim_cells: true }
+pub fn parse(text: Str) -> List<Task> {
+  claim if succeeds { not result.is_empty() and has_valid_links(result) }
+
+  options = csv.RecordOptions { allow_missing: optional_columns, trim_cells: true }
   rows = csv.decode<Row>(text, ',', options)
   if rows.is_empty() { fail NoTasks {} }
 
-  rows.map(row => Task {
+  tasks = rows.map(row => Task {
     name: row.task,
     minutes: row.minutes,
     limits: Limits { wave: row.max_wave_m, current: row.max_current_m_s },
     can_pause: row.can_pause is :yes,
     setup: row.setup_minutes else 0,
+    link: row.start_within_minutes,
   })
+
+  for position in 0..tasks.size {
+    if link_problem(tasks, position) is some(message) {
+      fail csv.RecordError {
+        column: "start_within_minutes",
+        line: line_of(text, position),
+        message,
+      }
+    }
+  }
+
+  tasks
+}
+
+fn link_problem(tasks: [Task], position: Size) -> error.Sentence? {
+  require position < tasks.size
+
+  if tasks[position].link is none { return none }
+  if position == 0 { return "must be blank for the first task" }
+  if tasks[position].can_pause { return "must be blank for a task that can pause" }
+  if tasks[position - 1].can_pause { return "must be blank after a task that can pause" }
+  none
+}
+
+// Returns the line on which a task begins. A row may take several lines, and an empty one isn't a
+// task.
+fn line_of(text: Str, position: Size) -> Size {
+  var reader = csv.named_reader(text, ','), lines = List<Size>()
+  while reader.next() {
+    if reader.row.any(cell => not cell.is_empty()) { lines.push(reader.line) }
+  }
+
+  lines.get(position) else panic("each task came from a row")
 }

@@ -54,3 +54,33 @@ test "any other set-up is reported with its line and column" {
   message = problem(with_setup + "Clean,150,1.5,0.5,yes,{each("1.5", "1h", "1e2", "9".repeat(20))}")
   expect message.starts_with("setup_minutes: ") and message.ends_with(", on line 2")
 }
+
+const with_link = header.replace("\n", ",start_within_minutes\n")
+const seal = "Seal,60,2.5,0.5,no,\n"
+
+test "a link is a whole number up to a week, and a blank isn't 0" {
+  rows = ["", " ", "0", " 30 ", "10080"].map(cell => "Weld,60,1.5,0.5,no,{cell}\n")
+  expect parse(with_link + rows.join("")).map(task => task.link) == [none, none, 0, 30, 10_080]
+}
+
+test "any other link is reported with its line and column" {
+  expect problem(with_link + seal + "Weld,60,1.5,0.5,no,{each("10081", "-1")}")
+    == "start_within_minutes: must be from 0 to 10080, on line 3"
+
+  message = problem(with_link + seal + "Weld,60,1.5,0.5,no,{each("1.5", "1h", "no")}")
+  expect message.starts_with("start_within_minutes: ") and message.ends_with(", on line 3")
+}
+
+test "a link has to join two tasks that can't pause" {
+  expect problem(with_link + "Weld,120,1.5,0.5,no,0")
+    == "start_within_minutes: must be blank for the first task, on line 2"
+  expect problem(with_link + "Cut,60,2.5,0.5,yes,\nWeld,120,1.5,0.5,no,60")
+    == "start_within_minutes: must be blank after a task that can pause, on line 3"
+  expect problem(with_link + seal + "Cut,60,2.5,0.5,yes,0")
+    == "start_within_minutes: must be blank for a task that can pause, on line 3"
+}
+
+test "a bad link's line counts empty rows, and line breaks in a name" {
+  before = "\u{feff}{with_link}\r\n,,,,,\n\"\",,,,,\n\"Seal\nit\",60,2.5,0.5,no,\n"
+  expect problem(before + "Cut,60,2.5,0.5,yes,0\n" + seal).ends_with(", on line 7")
+}

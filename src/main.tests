@@ -457,3 +457,83 @@ test "a set-up that's too long exits with 2, and no server is called" {
     expect Peers.respond never called
   })
 }
+
+// ## Links
+
+const both_columns = "start_within_minutes,setup_minutes"
+
+// The waves are too high to weld from 02:00 until 04:00.
+fn serve_swell() {
+  serve_calm_june()
+  serve("waves", "1.0 1.0 1.0 2.0 " + "1.0 ".repeat(30 * 24 - 4))
+}
+
+fn grind_and_weld(link: Str, setup: Str = "", options: Str = "") -> CommandResult {
+  run_job(both_columns, "Grind,60,2.5,0.5,no,,\nWeld,120,1.5,0.5,no,{link},{setup}\n", options)
+}
+
+test "a task is held back just as long as its link needs" {
+  with_servers(() => {
+    serve_swell()
+    (link, waits) = each(("", "0,180"), ("180", "0,180"), ("60", "120,60"), ("0", "180,0"))
+    result = grind_and_weld(link)
+    expect result.exit_code == 0 and first_row() == "2021-06-01,finished,360,180,180,{waits}"
+  })
+}
+
+test "a link runs to the start of the set-up" {
+  with_servers(() => {
+    serve_swell()
+    expect grind_and_weld("60", setup: "30").exit_code == 0
+    expect first_row() == "2021-06-01,finished,390,210,180,120,60"
+  })
+}
+
+test "each of three linked tasks starts as early as it can" {
+  with_servers(() => {
+    rows = "Seal,60,2.5,0.5,no,\nHeat,60,2.5,1.0,no,30\nWeld,120,1.5,1.0,no,30\n"
+    serve_swell()
+    result = run_job("start_within_minutes", rows)
+    expect result.exit_code == 0 and first_row() == "2021-06-01,finished,360,240,120,60,30,30"
+
+    serve("currents", "0.1 0.1 0.9 " + "0.1 ".repeat(30 * 24 - 3))
+    expect run_job("start_within_minutes", rows).exit_code == 0
+    expect first_row() == "2021-06-01,finished,420,240,180,180,0,0"
+  })
+}
+
+fn serve_swell_with_a_null(peer: Str) {
+  serve_swell()
+  if peer == "waves" {
+    serve("waves", "1.0 1.0 null 2.0 " + "1.0 ".repeat(30 * 24 - 4))
+  } else {
+    serve("currents", "0.1 0.1 null " + "0.1 ".repeat(30 * 24 - 3))
+  }
+}
+
+test "a group that doesn't fit before missing data isn't started" {
+  with_servers(() => {
+    serve_swell_with_a_null(each("currents", "waves"))
+    result = grind_and_weld("180")
+    expect result.exit_code == 1 and first_row() == "2021-06-01,missing_data,120,0,120,120,"
+  })
+}
+
+test "a link may be kept across a bridged gap" {
+  with_servers(() => {
+    serve_swell_with_a_null("waves")
+    result = grind_and_weld("180", options: "--bridge-waves 60")
+    expect result.exit_code == 0 and second_line(result) == "{crossed} 1."
+    expect first_row() == "2021-06-01,finished,360,180,180,0,180"
+  })
+}
+
+test "a link that isn't allowed exits with 2, and no server is called" {
+  with_servers(() => {
+    rows = each("Weld,120,1.5,0.5,no,0\n", "Cut,60,2.5,0.5,yes,\nWeld,120,1.5,0.5,no,60\n")
+    result = run_job("start_within_minutes", rows)
+    expect result.exit_code == 2 and result.stdout == ""
+    expect result.stderr.starts_with("days-lost: dived.csv: start_within_minutes: must be blank ")
+    expect Peers.respond never called
+  })
+}
