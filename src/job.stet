@@ -24,6 +24,41 @@ pub spec fn has_valid_links(tasks: [Task]) -> Bool {
   }
 }
 
+// The positions of some tasks that links join, from `first` up to `end`. A task that isn't linked
+// to any other is a group by itself.
+pub data Group { first: Size, end: Size } where first < end
+
+// Says whether links join all of the group's tasks, and none joins it to another.
+pub spec fn Group.is_whole(self, tasks: [Task]) -> Bool {
+  @end <= tasks.size
+    and (@first == 0 or tasks[@first].link is none)
+    and (@end == tasks.size or tasks[@end].link is none)
+    and every i in @first + 1..@end { tasks[i].link is not none }
+}
+
+// Says whether the groups follow one another, from the first task up to `end`.
+pub spec fn are_in_a_row(groups: [Group], end: Int) -> Bool {
+  end == (groups.last()?.end else 0) and every i, group in groups {
+    group.first == if i == 0 { 0 } else { groups[i - 1].end }
+  }
+}
+
+pub fn groups_of(tasks: [Task]) -> List<Group> {
+  claim are_in_a_row(result, tasks.size)
+  claim every group in result { group.is_whole(tasks) }
+
+  var groups = List<Group>(), first: Size = 0
+  for last in 0..tasks.size {
+    end = last + 1
+    if end == tasks.size or tasks[end].link is none {
+      groups.push(Group { first, end })
+      first = end
+    }
+  }
+
+  groups
+}
+
 pub data NoTasks {}
 
 NoTasks is Shown {

@@ -84,3 +84,9 @@ test "a bad link's line counts empty rows, and line breaks in a name" {
   before = "\u{feff}{with_link}\r\n,,,,,\n\"\",,,,,\n\"Seal\nit\",60,2.5,0.5,no,\n"
   expect problem(before + "Cut,60,2.5,0.5,yes,0\n" + seal).ends_with(", on line 7")
 }
+
+test "links join tasks into groups" {
+  rows = ["", "", "0", "5", "", "60", ""].map(cell => "Weld,60,1.5,0.5,no,{cell}\n")
+  expect groups_of(parse(with_link + rows.join(""))).map(group => "{group.first}..{group.end}")
+    == ["0..1", "1..4", "4..6", "6..7"]
+}

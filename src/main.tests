@@ -478,6 +478,13 @@ test "a task is held back just as long as its link needs" {
     (link, waits) = each(("", "0,180"), ("180", "0,180"), ("60", "120,60"), ("0", "180,0"))
     result = grind_and_weld(link)
     expect result.exit_code == 0 and first_row() == "2021-06-01,finished,360,180,180,{waits}"
+    expect result.stdout.contains(
+      if link == "" {
+        "Share\n2: Weld           0d 03h 00m   100%\n1: Grind          0d 00h 00m     0%\n\n"
+      } else {
+        "Share\n1-2: Grind + Weld  0d 03h 00m   100%\n\n"
+      }
+    )
   })
 }
 
@@ -495,6 +502,7 @@ test "each of three linked tasks starts as early as it can" {
     serve_swell()
     result = run_job("start_within_minutes", rows)
     expect result.exit_code == 0 and first_row() == "2021-06-01,finished,360,240,120,60,30,30"
+    expect result.stdout.contains("Share\n1-3: Seal + Heat + Weld  0d 02h 00m   100%\n\n")
 
     serve("currents", "0.1 0.1 0.9 " + "0.1 ".repeat(30 * 24 - 3))
     expect run_job("start_within_minutes", rows).exit_code == 0
@@ -516,6 +524,7 @@ test "a group that doesn't fit before missing data isn't started" {
     serve_swell_with_a_null(each("currents", "waves"))
     result = grind_and_weld("180")
     expect result.exit_code == 1 and first_row() == "2021-06-01,missing_data,120,0,120,120,"
+    expect result.stdout.ends_with("  They waited longest for task 1-2: Grind + Weld.\n")
   })
 }
 

@@ -2,7 +2,7 @@
 import printf
 import unicode { format_table }
 import ./calendar { Season }
-import ./job { Task }
+import ./job { Group, Task }
 import ./trials { Percent, Trial }
 
 const typical: Percent = 50
@@ -92,17 +92,17 @@ fn setting_up_again(finished: [Trial]) -> Text {
 
 fn waiting(tasks: [Task], finished: [Trial]) -> Text {
   require finished.size <= calendar.max_dates
-  claim before trials.waits_by_task(given, count) {
-    identical(given, finished) and count == tasks.size
+  claim before trials.waits_by_group(given, listed) {
+    identical(given, finished) and identical(listed, tasks)
   }
 
   total = finished.sum(trial => trial.replay.waiting)
   if total == 0 { return "No finished replay had to wait.\n" }
 
   var rows: List<List<Text>> = [["Waiting for task", "Mean wait", "Share"]]
-  for wait in trials.waits_by_task(finished, tasks.size) {
+  for wait in trials.waits_by_group(finished, tasks) {
     rows.push([
-      task_label(tasks, wait.position),
+      group_label(tasks, wait.group),
       days_and_time(rounded(wait.minutes, finished.size)),
       "{rounded(100 * wait.minutes, total)}%",
     ])
@@ -138,8 +138,8 @@ fn unfinished(tasks: [Task], all: [Trial]) -> Text {
   text.add("  {at_gap} ran into missing data.\n")
   text.add("  {at_end} ran into the end of the record.\n")
 
-  if trials.waits_by_task(stopped, tasks.size).first() is some(wait) and wait.minutes > 0 {
-    text.add("  They waited longest for task {task_label(tasks, wait.position)}.\n")
+  if trials.waits_by_group(stopped, tasks).first() is some(wait) and wait.minutes > 0 {
+    text.add("  They waited longest for task {group_label(tasks, wait.group)}.\n")
   }
 
   if trials.duration_at(all, bad_year) is some(limit) {
@@ -153,10 +153,12 @@ fn unfinished(tasks: [Task], all: [Trial]) -> Text {
 }
 
 // Tasks are numbered, since two may have the same name.
-fn task_label(tasks: [Task], position: Size) -> Text {
-  require position < tasks.size
+fn group_label(tasks: [Task], group: Group) -> Text {
+  require group.end <= tasks.size
 
-  "{position + 1}: {printf.replace_control_chars(tasks[position].name)}"
+  members = tasks[group.first..group.end]
+  numbers = if members.size == 1 { "{group.end}" } else { "{group.first + 1}-{group.end}" }
+  "{numbers}: {members.map(task => printf.replace_control_chars(task.name)).join(" + ")}"
 }
 
 // Divides to the nearest whole number. A half is rounded up.

@@ -171,3 +171,30 @@ test "the time lost to setting up again is a rounded mean of the finished replay
     .contains("Mean time lost to setting up again: 0d 00h 03m.")
   expect not summary(tasks, calendar.all_year, all[2..]).contains("setting up")
 }
+
+test "a group is ranked as one task, with all of its tasks' waiting" {
+  // The tasks wait for 3, 2, 2 and 4 minutes.
+  currents = List<Level?>.filled_by(60, minute => match minute {
+    0..=2 => 0.9
+    3..=5 => 0.7
+    6..=8 => 0.5
+    9..=13 => 0.3
+    else => 0.1
+  })
+
+  tasks = [
+    task_of("Cut", 1, 1.0, 0.8, can_pause: true),
+    task_of("Seal", 1, 1.0, 0.6, can_pause: false),
+    Task { ..task_of("Weld", 1, 1.0, 0.4, can_pause: false), link: 2 },
+    task_of("Test", 1, 1.0, 0.2, can_pause: false),
+  ]
+  sea = Sea { waves: series_of(60, [0.5]), currents: series_of(1, currents) }
+  all = trials.run(Plan.new(tasks, sea), [Date.from_day_number(0)])
+  expect waiting(tasks, all) == """
+    Waiting for task   Mean wait  Share
+    2-3: Seal + Weld  0d 00h 04m    36%
+    4: Test           0d 00h 04m    36%
+    1: Cut            0d 00h 03m    27%
+
+    """
+}

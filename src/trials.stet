@@ -1,6 +1,7 @@
 // The replays from all of the starting dates, and the figures that are drawn from them.
 import time { Date }
 import ./calendar
+import ./job { Group, Task }
 import ./replay { Plan, Replay }
 import ./stage { Turn }
 
@@ -8,8 +9,8 @@ pub data Trial { date: Date, replay: Replay }
 
 pub type Percent = Int where 1 <= it <= 100
 
-// The minutes that some replays waited for the task at this position in the job.
-pub data TaskWait { position: Size, minutes: Int }
+// The minutes that some replays waited for the tasks of one group.
+pub data GroupWait { group: Group, minutes: Int }
 
 // Says whether there's one replay from each date's midnight, and each keeps the plan's rules.
 pub spec fn are_replays_of(trials: [Trial], plan: Plan, dates: [Date]) -> Bool {
@@ -77,77 +78,46 @@ pub fn find_longest(trials: [Trial]) -> Size? {
   trials.find_max_by(trial => trial.replay.duration())
 }
 
-// Lists the job's tasks, beginning with the one that was waited for most. Ties keep the job's
+// Lists the job's groups, beginning with the one that was waited for most. Ties keep the job's
 // order.
-pub fn waits_by_task(trials: [Trial], task_count: Size) -> List<TaskWait> {
+pub fn waits_by_group(trials: [Trial], tasks: [Task]) -> List<GroupWait> {
   require trials.size <= calendar.max_dates
 
-  // Each task is listed once, with all of the minutes that these replays waited for it.
-  claim result.size == task_count
-  claim every position in 0..task_count { result.any(wait => wait.position == position) }
+  // Each group is listed once, with all of the minutes that these replays waited for its tasks.
+  claim every position in 0..tasks.size {
+    result.any(wait => wait.group.first <= position < wait.group.end)
+  }
+
   claim every wait in result {
-    wait.position < task_count
-      and wait.minutes == trials.sum(trial => waited_at(trial.replay.turns, wait.position))
+    wait.group.is_whole(tasks)
+      and wait.minutes == trials.sum(trial => waited_for(trial.replay.turns, wait.group))
   }
 
   claim every j in 0..result.size {
     every i in 0..j {
       result[i].minutes > result[j].minutes
-        or (result[i].minutes == result[j].minutes and result[i].position < result[j].position)
+        or (result[i].minutes == result[j].minutes and result[i].group.end <= result[j].group.first)
     }
   }
 
   // No minute of waiting is lost or counted twice.
-  claim if every trial in trials { trial.replay.turns.size <= task_count } {
+  claim if every trial in trials { trial.replay.turns.size <= tasks.size } {
     result.sum(wait => wait.minutes) == trials.sum(trial => trial.replay.waiting)
   }
 
-  waits = List.filled_by(task_count, position => {
-    TaskWait { position, minutes: trials.sum(trial => trial.wait_for(position)) }
+  waits = job.groups_of(tasks).map(group => {
+    GroupWait { group, minutes: trials.sum(trial => trial.wait_for(group)) }
   })
 
-  proof waits_add_up(trials, waits)
   waits.sorted_by(wait => -wait.minutes)
 }
 
-pub spec fn waited_at(turns: [Turn], position: Int) -> Int {
-  if 0 <= position < turns.size { turns[position].waiting } else { 0 }
+pub spec fn waited_for(turns: [Turn], group: Group) -> Int {
+  turns[min(group.first, turns.size)..min(group.end, turns.size)].sum(turn => turn.waiting)
 }
 
-// A replay that stopped before this task didn't wait for it.
-fn Trial.wait_for(self, position: Size) -> Int { @replay.turns.get(position)?.waiting else 0 }
-
-proof fn waits_add_up(trials: [Trial], waits: [TaskWait]) {
-  require every position, wait in waits {
-    wait.position == position
-      and wait.minutes == trials.sum(trial => waited_at(trial.replay.turns, wait.position))
-  }
-
-  claim if every trial in trials { trial.replay.turns.size <= waits.size } {
-    waits.sum(wait => wait.minutes) == trials.sum(trial => trial.replay.waiting)
-  }
-
-  if every trial in trials { trial.replay.turns.size <= waits.size } {
-    prove every trial in trials {
-      trial.replay.waiting == waits.sum(wait => waited_at(trial.replay.turns, wait.position))
-    } by {
-      turns_add_up(trial.replay.turns, waits)
-    }
-
-    sum_by_rows_or_columns(
-      trials,
-      waits,
-      (trial, wait) => waited_at(trial.replay.turns, wait.position),
-      trial => trial.replay.waiting,
-      wait => wait.minutes,
-    )
-  }
-}
-
-proof fn turns_add_up(turns: [Turn], waits: [TaskWait]) {
-  require every position, wait in waits { wait.position == position }
-  claim waits.sum(wait => waited_at(turns, wait.position))
-    == turns[..min(turns.size, waits.size)].sum(turn => turn.waiting)
-
-  if not waits.is_empty() { turns_add_up(turns, waits[..waits.size - 1]) }
+// A replay didn't wait for the tasks that it never reached.
+fn Trial.wait_for(self, group: Group) -> Int {
+  reached = @replay.turns.size
+  @replay.turns[min(group.first, reached)..min(group.end, reached)].sum(turn => turn.waiting)
 }

@@ -19,8 +19,12 @@ test "a percentile is one of the values, and rounds its rank up" {
   expect percentile([11, 10, 9, 8, 7, 6, 5, 4, 3, 2, 1], 90) == 10
 }
 
+fn wait_of(first: Size, end: Size, minutes: Int) -> GroupWait {
+  GroupWait { group: Group { first, end }, minutes }
+}
+
 test "tasks are ranked by how long they were waited for" {
-  expect waits_by_task(sample()[..3], 2)
-    == [TaskWait { position: 1, minutes: 3 * 1440 - 120 }, TaskWait { position: 0, minutes: 0 }]
-  expect waits_by_task([], 2).map(wait => wait.position) == [0, 1]
+  (tasks, all) = six_days()
+  expect waits_by_group(all[..3], tasks) == [wait_of(1, 2, 3 * 1440 - 120), wait_of(0, 1, 0)]
+  expect waits_by_group([], tasks) == [wait_of(0, 1, 0), wait_of(1, 2, 0)]
 }
