@@ -78,6 +78,7 @@ data Row is csv.Csv {
   start_within_minutes: UpToAWeek?,
 }
 
+const padding = ascii_set(" \t")
 const optional_columns: [Str] = ["setup_minutes", "start_within_minutes"]
 
 pub fn parse(text: Str) -> List<Task> {
@@ -107,6 +108,14 @@ pub fn parse(text: Str) -> List<Task> {
   }
 
   tasks
+}
+
+// Returns the headings that `parse` has no use for, apart from blank ones. It trims them just as
+// `parse` does, since trimming more would hide one that `parse` didn't recognize.
+pub fn ignored_headings(text: Str) -> List<Text> {
+  known = csv.column_names<Row>()
+  headings: List<Text> = csv.named_reader(text, ',').names.map(name => name.trim_chars(padding))
+  headings.filter(heading => not heading.is_blank() and not known.has(heading))
 }
 
 fn link_problem(tasks: [Task], position: Size) -> error.Sentence? {

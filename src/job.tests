@@ -90,3 +90,16 @@ test "links join tasks into groups" {
   expect groups_of(parse(with_link + rows.join(""))).map(group => "{group.first}..{group.end}")
     == ["0..1", "1..4", "4..6", "6..7"]
 }
+
+test "the ignored headings are those that aren't blank and name no column" {
+  expect ignored_headings(header) == []
+  expect ignored_headings("\u{feff}task, setup_mins ,,minutes, ,Notes,start_within_minutes\n")
+    == ["setup_mins", "Notes"]
+}
+
+test "a set-up's heading is either used or named as ignored" {
+  pad = each("", " ", "\t", "\n", "\r", "\u{c}", "\u{a0}", "\u{feff}")
+  heading = each("{pad}setup_minutes", "setup_minutes{pad}", "Setup_minutes{pad}")
+  text = header.replace("\n", ",\"{heading}\"\n") + "Weld,60,1.5,0.5,no,30\n"
+  expect ignored_headings(text).size == if parse(text)[0].setup == 30 { 0 } else { 1 }
+}

@@ -47,9 +47,16 @@ data Failure { problem: Problem, message: LogLine }
 
 fn read_job(file: cli.File) -> List<Task> {
   text = io.read_text(file.path()) catch e { fail Failure { problem: :bad_input, message: "{e}" } }
-  job.parse(text) catch e {
+  (job_tasks, ignored) = (job.parse(text), job.ignored_headings(text)) catch e {
     fail Failure { problem: :bad_input, message: "{file}: {system.unquoted_line("{e}")}" }
   }
+
+  // A misspelt heading would drop a set-up or a link, and so lower the quote.
+  for heading in ignored {
+    Log.line("days-lost: warning: {file}: ignoring the column {heading}")
+  }
+
+  job_tasks
 }
 
 fn check_destination(file: cli.File, job_file: cli.File) {

@@ -546,3 +546,27 @@ test "a link that isn't allowed exits with 2, and no server is called" {
     expect Peers.respond never called
   })
 }
+
+// ## Ignored headings
+
+test "each ignored heading gets a warning, and nothing else changes" {
+  with_servers(() => {
+    rows = "Clean,180,2.5,0.5,yes,30,,a\nWeld,90,1.5,0.3,no,30,,b\n"
+    write_file("job.csv", header.replace("\n", ",setup_mins,,Diver's notes\n") + rows)
+    expect run_command(june) == CommandResult {
+      stdout: june_report,
+      stderr: """
+        days-lost: warning: job.csv: ignoring the column setup_mins
+        days-lost: warning: job.csv: ignoring the column "Diver's notes"
+
+        """,
+    }
+  })
+}
+
+test "a heading can't control the terminal, or add a line" {
+  with_servers(() => {
+    result = run_job("\"\u{1b}[2J\nx\"", "Weld,90,1.5,0.3,no,\n")
+    expect result.stderr.lines().size == 1 and not result.stderr.contains("\u{1b}")
+  })
+}

@@ -25,3 +25,12 @@ expect 2 'set both WAVES_URL and CURRENTS_URL' "$PROGRAM" job.csv --years 2020..
 expect 2 WAVES_URL env WAVES_URL=nonsense "$PROGRAM" job.csv --years 2020..2021
 expect 2 bridge-waves "$PROGRAM" job.csv --years 2021..2021 --bridge-waves 361
 expect 2 WAVES_URL "$PROGRAM" job.csv --years 2021..2021 --bridge-waves 360
+
+# A misspelt heading is named before the servers' addresses are checked.
+cat > job.csv <<END
+task,minutes,max_wave_m,max_current_m_s,can_pause,start_within_minutes,setup_mins
+Grind,60,2.5,0.5,no,,30
+Weld,120,1.5,0.5,no,10080,
+END
+expect 2 setup_mins "$PROGRAM" job.csv --years 2021..2021
+expect 2 'set both WAVES_URL and CURRENTS_URL' "$PROGRAM" job.csv --years 2021..2021
