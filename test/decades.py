@@ -19,9 +19,29 @@ sys.path.insert(0, str(DEMO))
 sys.dont_write_bytecode = True
 import servers
 
-TASKS = list(csv.DictReader((DEMO / "job.csv").read_text().splitlines()))
-
+Task = collections.namedtuple("Task", "name minutes wave current can_pause setup link")
 Replay = collections.namedtuple("Replay", "date outcome duration working waits crossed")
+
+
+def read_job(path):
+    return [
+        Task(
+            row["task"],
+            int(row["minutes"]),
+            float(row["max_wave_m"]),
+            float(row["max_current_m_s"]),
+            row["can_pause"] == "yes",
+            int(row.get("setup_minutes") or 0),
+            int(row["start_within_minutes"]) if row.get("start_within_minutes") else None,
+        )
+        for row in csv.DictReader(path.read_text().splitlines())
+    ]
+
+
+def groups(tasks):
+    """Returns the positions of each group's tasks."""
+    firsts = [i for i, task in enumerate(tasks) if task.link is None]
+    return [range(first, end) for first, end in zip(firsts, firsts[1:] + [len(tasks)])]
 
 
 def taken(values, max_nulls=0):
@@ -52,19 +72,54 @@ def both(first, second):
     return (int.from_bytes(first, "big") & int.from_bytes(second, "big")).to_bytes(len(first), "big")
 
 
-def model(start, recorded, workable):
+def spells(task, calm, now, stop):
+    """Yields the start and end of each spell of a task that can pause, and the minutes then left."""
+    left = task.minutes
+    while left and (start := calm.find(b"\1" * (task.setup + 1), now, stop)) >= 0:
+        now = start + task.setup
+        while left and now < stop and calm[now]:
+            now, left = now + 1, left - 1
+        yield start, now, left
+
+
+def timetable(tasks, workable, ready, stop):
+    """Returns a group's starts, or None. Each is put off only as far as some rule forces it."""
+    lengths = [task.setup + task.minutes for task in tasks]
+    starts, i = [ready] * len(tasks), 0
+    while i < len(tasks):
+        after = starts[i - 1] + lengths[i - 1] if i else ready
+        starts[i] = workable[i].find(b"\1" * lengths[i], max(starts[i], after), stop)
+        if starts[i] < 0:
+            return None
+        if i and starts[i] > after + tasks[i].link:
+            starts[i - 1] = starts[i] - tasks[i].link - lengths[i - 1]
+            i -= 1
+        else:
+            i += 1
+    return starts
+
+
+def model(tasks, start, recorded, workable):
     """Returns the outcome, the working minutes and the wait for each task that was reached."""
     gap = recorded.find(0, start)
     stop = len(recorded) if gap < 0 else gap
     now, working, waits = start, 0, []
-    for task, calm in zip(TASKS, workable):
-        ready, length, done = now, int(task["minutes"]), 0
-        piece = b"\1" if task["can_pause"] == "yes" else b"\1" * length
-        while done < length and (found := calm.find(piece, now, stop)) >= 0:
-            now, done = found + len(piece), done + len(piece)
-        working += done
-        waits.append((now if done == length else stop) - ready - done)
-        if done < length:
+    for group in groups(tasks):
+        first = tasks[group[0]]
+        waits.append(0)
+        is_done = False
+        if first.can_pause:
+            for begun, end, left in spells(first, workable[group[0]], now, stop):
+                waits[-1] += begun - now
+                now, working, is_done = end, working + end - begun, left == 0
+        elif starts := timetable([tasks[i] for i in group], [workable[i] for i in group], now, stop):
+            waits += [0] * (len(group) - 1)
+            for i, begun in zip(group, starts):
+                length = tasks[i].setup + tasks[i].minutes
+                waits[i] = begun - now
+                now, working, is_done = begun + length, working + length, True
+        if not is_done:
+            waits[-1] += stop - now
             return "missing_data" if recorded.find(1, stop) >= 0 else "end_of_record", working, waits
     return "finished", working, waits
 
@@ -91,14 +146,19 @@ def clock(minutes):
     return f"{minutes // 1440}d {minutes // 60 % 24:02}h {minutes % 60:02}m"
 
 
-def ranking(replays):
-    """Returns each task's label and total wait, longest first. Ties keep the job's order."""
-    totals = [sum(sum(replay.waits[i : i + 1]) for replay in replays) for i in range(len(TASKS))]
-    labels = [f"{number}: {task['task']}" for number, task in enumerate(TASKS, 1)]
+def group_label(tasks, group):
+    numbers = f"{group[0] + 1}-{group[-1] + 1}" if len(group) > 1 else group[0] + 1
+    return f"{numbers}: {' + '.join(tasks[i].name for i in group)}"
+
+
+def ranking(tasks, replays):
+    """Returns each group's label and total wait, longest first. Ties keep the job's order."""
+    totals = [sum(sum(replay.waits[group.start : group.stop]) for replay in replays) for group in groups(tasks)]
+    labels = [group_label(tasks, group) for group in groups(tasks)]
     return sorted(zip(labels, totals), key=lambda pair: -pair[1])
 
 
-def model_report(replays, season, bridge):
+def model_report(tasks, replays, season, bridge):
     """Yields the report's lines, with a bar between a table's cells."""
     finished = [replay for replay in replays if replay.outcome == "finished"]
     stopped = [replay for replay in replays if replay.outcome != "finished"]
@@ -111,18 +171,22 @@ def model_report(replays, season, bridge):
         yield f"Missing data cut off {cut_off} of the {len(under_way)} replays that got under way, so don't quote from these figures."
 
     worst = percentile(finished, 100)
+    no_waiting = sum(task.setup + task.minutes for task in tasks)
     yield "Finished replays|Duration|Vessel days"
     for label, minutes in [
-        ("No waiting", sum(int(task["minutes"]) for task in TASKS)),
+        ("No waiting", no_waiting),
         ("Typical (P50)", percentile(finished, 50)),
         ("Bad year (P90)", percentile(finished, 90)),
         (f"Worst (from {min(replay.date for replay in finished if replay.duration == worst)})", worst),
     ]:
         yield f"{label}|{clock(minutes)}|{math.ceil(minutes / 1440)}"
+    if any(task.setup for task in tasks):
+        lost = sum(replay.working - no_waiting for replay in finished)
+        yield f"Mean time lost to setting up again: {clock(nearest(lost, len(finished)))}."
 
     all_waiting = sum(replay.duration - replay.working for replay in finished)
     yield "Waiting for task|Mean wait|Share"
-    for label, minutes in ranking(finished):
+    for label, minutes in ranking(tasks, finished):
         yield f"{label}|{clock(nearest(minutes, len(finished)))}|{nearest(100 * minutes, all_waiting)}%"
 
     yield "Season|Finished|Unfinished|Typical|Worst"
@@ -136,17 +200,18 @@ def model_report(replays, season, bridge):
     yield "Unfinished replays, which no duration includes"
     yield f"{outcomes['missing_data']} ran into missing data."
     yield f"{outcomes['end_of_record']} ran into the end of the record."
-    yield f"They waited longest for task {ranking(stopped)[0][0]}."
+    yield f"They waited longest for task {ranking(tasks, stopped)[0][0]}."
     if overran:
         yield f"{overran} had already overrun the bad year, so it may be too low."
 
 
-def check(years, wave_interval, current_interval, season="01-01..12-31", buoy=servers.waves, bridge=0):
+def check(years, wave_interval, current_interval, season="01-01..12-31", buoy=servers.waves, bridge=0, job="job.csv"):
+    tasks = read_job(DEMO / job)
     urls = {
         "WAVES_URL": servers.serve(0, "m", wave_interval, buoy),
         "CURRENTS_URL": servers.serve(0, "m/s", current_interval, servers.currents),
     }
-    command = [os.environ["PROGRAM"], DEMO / "job.csv", "--years", f"{years[0]}..{years[-1]}", "--season", season, "--csv", "out.csv"]
+    command = [os.environ["PROGRAM"], DEMO / job, "--years", f"{years[0]}..{years[-1]}", "--season", season, "--csv", "out.csv"]
     command += ["--bridge-waves", str(bridge)] if bridge else []
     report = subprocess.run(command, env={**os.environ, **urls}, check=True, stdout=subprocess.PIPE, text=True).stdout
 
@@ -159,13 +224,13 @@ def check(years, wave_interval, current_interval, season="01-01..12-31", buoy=se
 
     measured = flags(measured_waves, wave_interval, math.inf)
     recorded = within(math.inf, math.inf)
-    workable = [within(float(task["max_wave_m"]), float(task["max_current_m_s"])) for task in TASKS]
+    workable = [within(task.wave, task.current) for task in tasks]
 
     replays = []
     for day in range(len(recorded) // 1440):
         date = datetime.date(years[0], 1, 1) + datetime.timedelta(days=day)
         if season_name(date, season):
-            outcome, working, waits = model(day * 1440, recorded, workable)
+            outcome, working, waits = model(tasks, day * 1440, recorded, workable)
             duration = working + sum(waits)
             crossed = 0 in measured[day * 1440 : day * 1440 + duration]
             replays.append(Replay(date, outcome, duration, working, waits, crossed))
@@ -174,11 +239,29 @@ def check(years, wave_interval, current_interval, season="01-01..12-31", buoy=se
     rows = list(csv.reader(pathlib.Path("out.csv").read_text().splitlines()))[1:]
     for row, replay in itertools.zip_longest(rows, replays):
         expected = [replay.date, replay.outcome, replay.duration, replay.working, sum(replay.waits), *replay.waits]
-        assert row == [str(cell) for cell in expected] + [""] * (len(TASKS) - len(replay.waits)), (row, expected)
+        assert row == [str(cell) for cell in expected] + [""] * (len(tasks) - len(replay.waits)), (row, expected)
 
     lines = [re.sub("  +", "|", line.strip()) for line in report.splitlines() if line]
-    for line, expected in itertools.zip_longest(lines, model_report(replays, season, bridge)):
+    for line, expected in itertools.zip_longest(lines, model_report(tasks, replays, season, bridge)):
         assert line == expected, (line, expected)
+
+
+def check_group_that_never_fits():
+    """The tide is slack for one hour in three, so Weld always misses its link by a minute. The record has no gaps."""
+    urls = {
+        "WAVES_URL": servers.serve(0, "m", 180, lambda year, interval: ((minute, 1.0) for minute, _ in servers.waves(year, interval))),
+        "CURRENTS_URL": servers.serve(0, "m/s", 60, lambda year, interval: ((minute, 0.9 if minute % 180 == 120 else 0.1) for minute, _ in servers.currents(year, interval))),
+    }
+    pathlib.Path("never.csv").write_text(
+        "task,minutes,max_wave_m,max_current_m_s,can_pause,start_within_minutes\n"
+        "Seal,60,2.5,0.5,no,\nHeat,60,2.5,0.5,no,10080\nWeld,60,2.5,0.5,no,119\n"
+    )
+    command = [os.environ["PROGRAM"], "never.csv", "--years", "1995..2024", "--csv", "out.csv"]
+    result = subprocess.run(command, env={**os.environ, **urls}, capture_output=True, text=True, timeout=60)
+    assert result.returncode == 1 and result.stdout.endswith("longest for task 1-3: Seal + Heat + Weld.\n"), result
+
+    rows = [row.split(",", 1)[1] for row in pathlib.Path("out.csv").read_text().splitlines()[1:]]
+    assert rows == [f"end_of_record,{wait},0,{wait},{wait},," for wait in range(10958 * 1440, 0, -1440)]
 
 
 check(range(1995, 2025), wave_interval=180, current_interval=20)
@@ -186,3 +269,6 @@ check(range(2024, 2025), wave_interval=45, current_interval=1)  # This is the la
 check(range(1998, 2002), wave_interval=60, current_interval=30, season="11-01..02-29")
 check(range(2015, 2025), wave_interval=60, current_interval=20, buoy=lossy_waves, bridge=360)
 check(range(2020, 2025), wave_interval=60, current_interval=60, buoy=lossy_waves)  # This one warns.
+check(range(1995, 2025), wave_interval=180, current_interval=20, job="dived.csv")
+check(range(2020, 2025), wave_interval=60, current_interval=20, buoy=lossy_waves, bridge=60, job="dived.csv")
+check_group_that_never_fits()
