@@ -17,6 +17,9 @@ pub data Task {
   link: UpToAWeek? = none,  // It has to start at most this long after the task before it ends.
 }
 
+// The time that the task takes if it's done in one spell.
+pub spec fn Task.window(self) -> Int { @setup + @minutes }
+
 // Says whether each link joins two tasks that can't pause.
 pub spec fn has_valid_links(tasks: [Task]) -> Bool {
   every i, task in tasks {
@@ -45,6 +48,10 @@ pub spec fn are_in_a_row(groups: [Group], end: Int) -> Bool {
 
 pub fn groups_of(tasks: [Task]) -> List<Group> {
   claim are_in_a_row(result, tasks.size)
+  claim every j, later in result {
+    every i in 0..j { result[i].end <= later.first }
+  }
+
   claim every group in result { group.is_whole(tasks) }
 
   var groups = List<Group>(), first: Size = 0

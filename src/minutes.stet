@@ -146,7 +146,14 @@ pub fn MinuteSet.run_starts(self, length: Int) -> MinuteSet {
   claim every minute: Int { result.has(minute) == @has_all(minute, minute + length) }
 
   var starts = MinuteSet.new()
-  for span in @spans {
+  for i, span in @spans {
+    invariant every earlier in starts.spans { i > 0 and earlier.end <= @spans[i - 1].end }
+    invariant every minute: Int {
+      starts.has(minute)
+        == (@has_all(minute, minute + length) and i > 0 and minute < @spans[i - 1].end)
+    }
+
+    prove not @has(span.end)
     if span.end - span.start >= length {
       starts.append(Span { start: span.start, end: span.end - length + 1 })
     }
@@ -179,12 +186,20 @@ pub fn MinuteSet.approaches(self, delay: Int, slack: Size, path: MinuteSet) -> M
   claim every start: Int { result.has(start) == @is_in_reach(start, delay, slack, path) }
 
   var found = MinuteSet.new()
-  for span in @spans {
+  for i, span in @spans {
+    // What's found so far is all whose delay is over before the last span's end.
+    invariant every earlier in found.spans { i > 0 and earlier.end + delay <= @spans[i - 1].end }
+    invariant every start: Int {
+      found.has(start)
+        == (@is_in_reach(start, delay, slack, path) and i > 0 and start + delay < @spans[i - 1].end)
+    }
+
     earliest = path.unbroken_since(span.start)
+    proof reach_of_span(self, i, delay, slack, path, earliest)
     if span.end - earliest <= delay { continue }
 
     var start = max(earliest, span.start - delay - slack)
-    if found.spans.last() is some(last) { start = max(start, last.end) }
+    if i > 0 { start = max(start, @spans[i - 1].end - delay) }
     found.append(Span { start, end: span.end - delay })
   }
 
@@ -203,6 +218,7 @@ pub fn MinuteSet.collect(self, start: Minute, end: Minute, wanted: Int) -> (Minu
   var now = start, collected = 0, runs = 0
   for i in @first_span_after(start)..@spans.size {
     invariant start <= now <= end and collected == @count(start, now) and collected < wanted
+    invariant runs == @count_runs(start, now) and (now == start or now == end or not @has(now))
     invariant now == end or every j, span in @spans { (j < i) == (span.end <= now) }
 
     first = max(@spans[i].start, now)
@@ -231,12 +247,50 @@ fn MinuteSet.first_span_after(self, minute: Minute) -> Size {
 proof fn count_over_gap(set: MinuteSet, start: Int, middle: Int, end: Int) {
   require start <= middle <= end, every minute in middle..end { not set.has(minute) }
   claim set.count(start, end) == set.count(start, middle)
+  claim set.count_runs(start, end) == set.count_runs(start, middle)
 }
 
 proof fn count_over_run(set: MinuteSet, start: Int, middle: Int, end: Int) {
   require start <= middle <= end, set.has_all(middle, end)
   claim set.count(start, end) == set.count(start, middle) + end - middle
+  claim if middle < end and (middle == start or not set.has(middle - 1)) {
+    set.count_runs(start, end) == set.count_runs(start, middle) + 1
+  }
+
   decreases end - middle
 
   if end > middle { count_over_run(set, start, middle, end - 1) }
+}
+
+// If the span at `position` is the first that isn't over after the delay, it's the one to reach.
+proof fn reach_of_span(
+  set: MinuteSet,
+  position: Int,
+  delay: Int,
+  slack: Int,
+  path: MinuteSet,
+  earliest: Int,
+) {
+  require 0 <= position < set.spans.size and delay >= 1 and slack >= 0
+  require every minute: Int {
+    if set.has(minute) { path.has(minute) }
+  }
+
+  spec span = set.spans[position]
+
+  require earliest <= span.start
+    and not path.has(earliest - 1)
+    and path.has_all(earliest, span.start)
+
+  claim every start: Int {
+    if start + delay < span.end
+        and (position == 0 or start + delay >= set.spans[position - 1].end) {
+      set.is_in_reach(start, delay, slack, path)
+        == (start >= max(earliest, span.start - delay - slack))
+    }
+  } by {
+    first = max(span.start, start + delay)
+    prove set.has(first)
+    prove path.has_all(earliest, first)
+  }
 }

@@ -1,5 +1,5 @@
 // Replays the whole job from one starting minute.
-import ./job { Task }
+import ./job { Group, Task }
 import ./minutes { Minute, MinuteSet }
 import ./sea { Sea }
 import ./stage { Stage, Turn }
@@ -19,6 +19,24 @@ pub type Plan {
       each.workable.has(minute) == @sea.is_within(each.task.limits, minute)
     }
   }
+  claim every i in 0..@stages.size { has_right_starts(@stages, i, @recorded) }
+
+// Says whether a task can start just when it has room, and the start of any task that's linked to
+// it is in reach.
+spec fn has_right_starts(stages: [Stage], position: Int, recorded: MinuteSet) -> Bool {
+  if not 0 <= position < stages.size { return false }
+  own = stages[position]
+  if position + 1 < stages.size and stages[position + 1].task.link is some(link) {
+    next = stages[position + 1]
+    not own.task.can_pause and not next.task.can_pause and every start: Int {
+      own.starts.has(start)
+        == (own.has_room(start)
+          and next.starts.is_in_reach(start, own.task.window(), link, recorded))
+    }
+  } else {
+    every start: Int { own.starts.has(start) == own.has_room(start) }
+  }
+}
 
 pub type Ending = finished | missing_data | end_of_record
 
@@ -36,6 +54,8 @@ pub type Replay {
   claim @working + @waiting == @end - @start
   claim @working == @turns.sum(turn => turn.working)
   claim @waiting == @turns.sum(turn => turn.waiting)
+  claim @repeated_setup <= @working
+  claim @end == (@turns.last()?.end else @start)
 
 pub fn Replay.duration(self) -> Size {
   claim result == @working + @waiting
@@ -59,6 +79,18 @@ pub fn Plan.new(tasks: [Task], take sea: Sea) -> Plan {
   // Going backward leaves each task just the starts from which the rest of its group can be done.
   // So a replay can take the first start of each task in turn, and never has to go back.
   for i in reverse 1..stages.size {
+    invariant stages.size == tasks.size and every j, each in stages {
+      identical(each.task, tasks[j]) and every minute: Int {
+        each.workable.has(minute) == sea.is_within(each.task.limits, minute)
+      }
+    }
+
+    invariant every j in 0..i - 1 {
+      every start: Int { stages[j].starts.has(start) == stages[j].has_room(start) }
+    }
+
+    invariant every j in max(i - 1, 0)..stages.size { has_right_starts(stages, j, recorded) }
+
     if tasks[i].link is some(link) { stages[i - 1].link_to(stages[i], link, recorded) }
   }
 
@@ -78,10 +110,24 @@ pub spec fn Plan.is_done_by(self, turns: [Turn]) -> Bool {
   turns.size == @stages.size and every i, turn in turns { turn.progress == @stages[i].task.minutes }
 }
 
+// Once a task has been started, one that's linked to it is started in time, and is done. So a group
+// is done whole or isn't started.
+pub spec fn Plan.keeps_links(self, turns: [Turn]) -> Bool {
+  every i in 1..@stages.size {
+    task = @stages[i].task
+    if task.link is some(link) and i <= turns.size and turns[i - 1].working > 0 {
+      i < turns.size
+        and turns[i].progress == task.minutes
+        and 0 <= turns[i].end - task.window() - turns[i - 1].end <= link
+    }
+  }
+}
+
 // All of the rules for a replay.
 pub spec fn Plan.is_followed_by(self, replay: Replay) -> Bool {
   @allows(replay.start, replay.turns)
     and (replay.ending is :finished) == @is_done_by(replay.turns)
+    and @keeps_links(replay.turns)
     and @ends_rightly(replay)
     and replay.crossed_bridged_gap
       == any minute in replay.start..replay.end { @sea.is_bridged(minute) }
@@ -99,12 +145,9 @@ pub spec fn Plan.ends_rightly(self, replay: Replay) -> Bool {
 pub fn Plan.replay(self, start: Minute) -> Replay {
   claim result.start == start and @is_followed_by(result)
 
-  // It ends when its last turn does, and one that finished has done all of the job's minutes and
-  // set up once for each task, apart from its repeated set-ups.
-  claim result.end == (result.turns.last()?.end else start)
+  // Apart from repeated set-ups, one that finished worked for each task's minutes and one set-up.
   claim if result.ending is :finished {
-    result.working - result.repeated_setup
-      == @stages.sum(each => each.task.setup + each.task.minutes)
+    result.working - result.repeated_setup == @stages.sum(each => each.task.window())
   }
 
   // Nobody is caught by the sea partway through a task that can't pause.
@@ -126,9 +169,21 @@ pub fn Plan.replay(self, start: Minute) -> Replay {
     invariant start <= now <= deadline
       and now == if done == 0 { start } else { turns[done - 1].end }
     invariant working == turns.sum(turn => turn.working)
+    invariant working - repeated_setup == @stages[..done].sum(each => each.task.window())
+    invariant every i in 1..done {
+      if @stages[i].task.link is some(link) {
+        0 <= turns[i].end - @stages[i].task.window() - turns[i - 1].end <= link
+      }
+    }
+
+    invariant if 0 < done < @stages.size and @stages[done].task.link is some(link) {
+      not @stages[done].task.can_pause and @stages[done].starts.is_in_reach(now, 0, link, @recorded)
+    }
+
     invariant waiting == turns.sum(turn => turn.waiting) and working + waiting == now - start
 
     turn = next.work(now, deadline)
+    proof link_is_kept(self, done, turn, deadline)
     turns.push(turn)
     now = turn.end
     working += turn.working
@@ -146,4 +201,109 @@ pub fn Plan.replay(self, start: Minute) -> Replay {
   // All of its minutes are recorded, so any whose waves weren't measured were bridged.
   crossed_bridged_gap = @measured_waves.first_absent(start) < now
   Replay { start, end: now, working, waiting, repeated_setup, turns, ending, crossed_bridged_gap }
+}
+
+// ## Timetables
+
+// Says whether a group of tasks that can't pause could be done after `ready`, with each task
+// starting at the minute that `timetable` has at its position. This looks only at the job and the
+// sea.
+pub spec fn Plan.fits(self, group: Group, ready: Int, timetable: [Int]) -> Bool {
+  group.end <= @stages.size and group.end <= timetable.size and every i in group.first..group.end {
+    task = @stages[i].task
+    start = timetable[i]
+    free = if i == group.first { ready } else { timetable[i - 1] + @stages[i - 1].task.window() }
+    not task.can_pause
+      and start >= free
+      and (i == group.first or (task.link is some(link) and start - free <= link))
+      and (every minute in free..start { @sea.is_recorded(minute) })
+      and every minute in start..start + task.window() { @sea.is_within(task.limits, minute) }
+  }
+}
+
+// If any timetable fits a group that a replay reached, the replay did the whole group, and started
+// no task later than that timetable does. A task with no links is a group too.
+pub proof fn no_timetable_is_earlier(plan: Plan, replay: Replay, group: Group, timetable: [Int]) {
+  require plan.is_followed_by(replay)
+  require group.first < replay.turns.size
+  require plan.fits(group, replay.turns[group.first].ready, timetable)
+  require group.end == plan.stages.size or plan.stages[group.end].task.link is none
+  claim group.end <= replay.turns.size and every i in group.first..group.end {
+    task = plan.stages[i].task
+    replay.turns[i].progress == task.minutes and replay.turns[i].end - task.window() <= timetable[i]
+  }
+
+  ready = replay.turns[group.first].ready
+  prove every i in group.first..group.end { plan.stages[i].starts.has(timetable[i]) } by {
+    starts_are_kept(plan, group, ready, timetable, i)
+  }
+
+  prove every i in group.first..group.end {
+    i < replay.turns.size
+      and replay.turns[i].progress == plan.stages[i].task.minutes
+      and replay.turns[i].end - plan.stages[i].task.window() <= timetable[i]
+  } by {
+    keeps_up(plan, replay, group, timetable, i)
+  }
+}
+
+// The plan rules out no start that's part of a timetable.
+proof fn starts_are_kept(plan: Plan, group: Group, ready: Int, timetable: [Int], position: Int) {
+  require plan.fits(group, ready, timetable) and group.first <= position < group.end
+  require group.end == plan.stages.size or plan.stages[group.end].task.link is none
+  claim plan.stages[position].starts.has(timetable[position])
+  decreases group.end - position
+
+  prove has_right_starts(plan.stages, position, plan.recorded)
+  prove plan.stages[position].has_room(timetable[position])
+
+  if position + 1 < group.end {
+    starts_are_kept(plan, group, ready, timetable, position + 1)
+    prove plan.recorded.has_all(timetable[position], timetable[position + 1])
+  }
+}
+
+proof fn keeps_up(plan: Plan, replay: Replay, group: Group, timetable: [Int], position: Int) {
+  require plan.is_followed_by(replay)
+  require group.first < replay.turns.size and group.first <= position < group.end
+  require plan.fits(group, replay.turns[group.first].ready, timetable)
+  require every i in group.first..group.end { plan.stages[i].starts.has(timetable[i]) }
+
+  spec end = timetable[position] + plan.stages[position].task.window()
+  claim plan.recorded.has_all(replay.turns[group.first].ready, end)
+  claim position < replay.turns.size
+    and replay.turns[position].progress == plan.stages[position].task.minutes
+    and replay.turns[group.first].ready <= replay.turns[position].end <= end
+
+  decreases position - group.first
+
+  if position > group.first { keeps_up(plan, replay, group, timetable, position - 1) }
+}
+
+// A task that starts where the plan lets it leaves a linked one in reach, which is then done in
+// time.
+proof fn link_is_kept(plan: Plan, position: Int, turn: Turn, deadline: Int) {
+  require 0 <= position < plan.stages.size and plan.stages[position].allows(turn)
+  require turn.ready <= turn.end <= deadline and not plan.recorded.has(deadline)
+
+  spec own = plan.stages[position]
+
+  require turn.progress == own.task.minutes or turn.end == deadline
+
+  claim if not own.task.can_pause
+      and own.task.link is some(link)
+      and own.starts.is_in_reach(turn.ready, 0, link, plan.recorded) {
+    turn.progress == own.task.minutes and 0 <= turn.end - own.task.window() - turn.ready <= link
+  }
+
+  claim if position + 1 < plan.stages.size
+      and plan.stages[position + 1].task.link is some(link)
+      and turn.working > 0 {
+    next = plan.stages[position + 1]
+    turn.progress == own.task.minutes
+      and not next.task.can_pause
+      and next.starts.is_in_reach(turn.end, 0, link, plan.recorded)
+  }
+
+  prove has_right_starts(plan.stages, position, plan.recorded)
 }

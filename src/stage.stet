@@ -45,7 +45,7 @@ pub fn Stage.link_to(edit self, next: Stage, link: UpToAWeek, recorded: MinuteSe
   claim every start: Int {
     @starts.has(start)
       == ((old @starts).has(start)
-        and next.starts.is_in_reach(start, @task.setup + @task.minutes, link, recorded))
+        and next.starts.is_in_reach(start, @task.window(), link, recorded))
   }
 
   length = shortest_spell(@task) else return
@@ -69,6 +69,7 @@ pub spec fn Stage.is_set_up(self, ready: Int, minute: Int) -> Bool {
 
 // Counts those minutes up to `end`.
 pub spec fn Stage.count_set_up(self, ready: Int, end: Int) -> Int {
+  claim result >= Int(@is_set_up(ready, end - 1))
   decreases max(end - ready, 0)
 
   if end <= ready {
@@ -80,6 +81,7 @@ pub spec fn Stage.count_set_up(self, ready: Int, end: Int) -> Int {
 
 // Counts the unbroken runs that they make.
 pub spec fn Stage.count_spells(self, ready: Int, end: Int) -> Int {
+  claim result >= 0 and (result == 0) == (@count_set_up(ready, end) == 0)
   decreases max(end - ready, 0)
 
   if end <= ready { return 0 }
@@ -98,7 +100,7 @@ pub spec fn Stage.allows_with_pauses(self, turn: Turn) -> Bool {
 // It sets up and does all of the task from the first minute that it can start in, or else never
 // starts it.
 pub spec fn Stage.allows_unbroken(self, turn: Turn) -> Bool {
-  length = @task.setup + @task.minutes
+  length = @task.window()
   first_window = turn.end - length
   (every start in turn.ready..first_window { not @starts.has(start) })
     and if first_window >= turn.ready and @starts.has(first_window) {
@@ -114,6 +116,18 @@ pub fn Stage.work(self, ready: Minute, deadline: Minute) -> Turn {
   claim result.ready == ready and ready <= result.end <= deadline
   claim @allows(result)
   claim result.progress == @task.minutes or result.end == deadline
+
+  // With no set-up, a task that can pause works in every workable minute and no other.
+  claim if @task.can_pause and @task.setup == 0 {
+    result.working == @workable.count(ready, result.end)
+  }
+
+  // A task never advances without a whole set-up, and is never set up for nothing.
+  claim if result.progress > 0 {
+    result.working >= result.progress + @task.setup
+  } else {
+    result.working == 0
+  }
 
   (end, progress, spells) = if @task.can_pause {
     @work_with_pauses(ready, deadline)
@@ -131,7 +145,50 @@ pub fn Stage.work(self, ready: Minute, deadline: Minute) -> Turn {
 // Returns where it stopped, its progress and the number of spells. A minute advances the task just
 // if a spell could have started one set-up earlier, so each run of starts is one spell.
 fn Stage.work_with_pauses(self, ready: Minute, deadline: Minute) -> (Minute, Int, Int) {
-  if deadline - ready <= @task.setup { return (deadline, 0, 0) }
+  proved require @task.can_pause and ready <= deadline
+
+  if deadline - ready <= @task.setup {
+    proof too_soon(self, ready, deadline)
+    return (deadline, 0, 0)
+  }
+
   (stop, progress, spells) = @starts.collect(ready, deadline - @task.setup, @task.minutes)
+  proof runs_are_spells(self, ready, stop)
+  proof spells_fit(self, ready, stop + @task.setup)
   (stop + @task.setup, progress, spells)
+}
+
+proof fn too_soon(stage: Stage, ready: Int, end: Int) {
+  require end - ready <= stage.task.setup
+  claim stage.count_set_up(ready, end) == 0 and stage.count_spells(ready, end) == 0
+}
+
+proof fn runs_are_spells(stage: Stage, ready: Int, stop: Int) {
+  require stage.task.can_pause and ready <= stop
+  claim stage.starts.count(ready, stop) == stage.count_set_up(ready, stop + stage.task.setup)
+  claim stage.starts.count_runs(ready, stop) == stage.count_spells(ready, stop + stage.task.setup)
+  decreases stop - ready
+
+  if stop > ready {
+    runs_are_spells(stage, ready, stop - 1)
+  } else {
+    too_soon(stage, ready, stop + stage.task.setup)
+  }
+}
+
+// No two spells overlap, so those up to `end` are over before the next one's set-up.
+proof fn spells_fit(stage: Stage, ready: Int, end: Int) {
+  require ready <= end
+
+  spec working = stage.count_set_up(ready, end) + stage.task.setup * stage.count_spells(ready, end)
+  claim working <= end - ready
+  claim every later in end..=end + stage.task.setup {
+    if stage.is_set_up(ready, later) and not stage.is_set_up(ready, end - 1) {
+      working <= later - stage.task.setup - ready
+    }
+  }
+
+  decreases end - ready
+
+  if end > ready { spells_fit(stage, ready, end - 1) }
 }

@@ -100,6 +100,10 @@ pub fn waits_by_group(trials: [Trial], tasks: [Task]) -> List<GroupWait> {
     }
   }
 
+  claim every wait in result {
+    0 <= wait.minutes <= trials.sum(trial => trial.replay.waiting)
+  }
+
   // No minute of waiting is lost or counted twice.
   claim if every trial in trials { trial.replay.turns.size <= tasks.size } {
     result.sum(wait => wait.minutes) == trials.sum(trial => trial.replay.waiting)
@@ -109,6 +113,7 @@ pub fn waits_by_group(trials: [Trial], tasks: [Task]) -> List<GroupWait> {
     GroupWait { group, minutes: trials.sum(trial => trial.wait_for(group)) }
   })
 
+  proof waits_add_up(trials, waits, tasks.size)
   waits.sorted_by(wait => -wait.minutes)
 }
 
@@ -118,6 +123,54 @@ pub spec fn waited_for(turns: [Turn], group: Group) -> Int {
 
 // A replay didn't wait for the tasks that it never reached.
 fn Trial.wait_for(self, group: Group) -> Int {
-  reached = @replay.turns.size
-  @replay.turns[min(group.first, reached)..min(group.end, reached)].sum(turn => turn.waiting)
+  claim result == waited_for(@replay.turns, group) and 0 <= result <= @replay.waiting
+
+  first = min(group.first, @replay.turns.size)
+  end = min(group.end, @replay.turns.size)
+  var total = 0
+  for i in first..end {
+    invariant 0 <= total == @replay.turns[first..i].sum(turn => turn.waiting)
+
+    prove @replay.turns[first..i + 1].sum(turn => turn.waiting) <= @replay.waiting
+    total += @replay.turns[i].waiting
+  }
+
+  total
+}
+
+proof fn waits_add_up(trials: [Trial], waits: [GroupWait], task_count: Int) {
+  require job.are_in_a_row(waits.map(wait => wait.group), task_count)
+  require every wait in waits {
+    wait.minutes == trials.sum(trial => waited_for(trial.replay.turns, wait.group))
+  }
+
+  claim if every trial in trials { trial.replay.turns.size <= task_count } {
+    waits.sum(wait => wait.minutes) == trials.sum(trial => trial.replay.waiting)
+  }
+
+  if every trial in trials { trial.replay.turns.size <= task_count } {
+    prove every trial in trials {
+      trial.replay.waiting == waits.sum(wait => waited_for(trial.replay.turns, wait.group))
+    } by {
+      turns_add_up(trial.replay.turns, waits, task_count)
+    }
+
+    sum_by_rows_or_columns(
+      trials,
+      waits,
+      (trial, wait) => waited_for(trial.replay.turns, wait.group),
+      trial => trial.replay.waiting,
+      wait => wait.minutes,
+    )
+  }
+}
+
+proof fn turns_add_up(turns: [Turn], waits: [GroupWait], end: Int) {
+  require job.are_in_a_row(waits.map(wait => wait.group), end)
+  claim waits.sum(wait => waited_for(turns, wait.group))
+    == turns[..min(turns.size, end)].sum(turn => turn.waiting)
+
+  if waits.last() is some(last) {
+    turns_add_up(turns, waits[..waits.size - 1], last.group.first)
+  }
 }
