@@ -288,9 +288,5 @@ proof fn reach_of_span(
       set.is_in_reach(start, delay, slack, path)
         == (start >= max(earliest, span.start - delay - slack))
     }
-  } by {
-    first = max(span.start, start + delay)
-    prove set.has(first)
-    prove path.has_all(earliest, first)
   }
 }

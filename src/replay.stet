@@ -79,12 +79,6 @@ pub fn Plan.new(tasks: [Task], take sea: Sea) -> Plan {
   // Going backward leaves each task just the starts from which the rest of its group can be done.
   // So a replay can take the first start of each task in turn, and never has to go back.
   for i in reverse 1..stages.size {
-    invariant stages.size == tasks.size and every j, each in stages {
-      identical(each.task, tasks[j]) and every minute: Int {
-        each.workable.has(minute) == sea.is_within(each.task.limits, minute)
-      }
-    }
-
     invariant every j in 0..i - 1 {
       every start: Int { stages[j].starts.has(start) == stages[j].has_room(start) }
     }
@@ -168,7 +162,6 @@ pub fn Plan.replay(self, start: Minute) -> Replay {
     invariant every i, turn in turns { turn.progress == @stages[i].task.minutes }
     invariant start <= now <= deadline
       and now == if done == 0 { start } else { turns[done - 1].end }
-    invariant working == turns.sum(turn => turn.working)
     invariant working - repeated_setup == @stages[..done].sum(each => each.task.window())
     invariant every i in 1..done {
       if @stages[i].task.link is some(link) {

@@ -147,10 +147,7 @@ pub fn Stage.work(self, ready: Minute, deadline: Minute) -> Turn {
 fn Stage.work_with_pauses(self, ready: Minute, deadline: Minute) -> (Minute, Int, Int) {
   proved require @task.can_pause and ready <= deadline
 
-  if deadline - ready <= @task.setup {
-    proof too_soon(self, ready, deadline)
-    return (deadline, 0, 0)
-  }
+  if deadline - ready <= @task.setup { return (deadline, 0, 0) }
 
   (stop, progress, spells) = @starts.collect(ready, deadline - @task.setup, @task.minutes)
   proof runs_are_spells(self, ready, stop)

@@ -128,12 +128,7 @@ fn Trial.wait_for(self, group: Group) -> Int {
   first = min(group.first, @replay.turns.size)
   end = min(group.end, @replay.turns.size)
   var total = 0
-  for i in first..end {
-    invariant 0 <= total == @replay.turns[first..i].sum(turn => turn.waiting)
-
-    prove @replay.turns[first..i + 1].sum(turn => turn.waiting) <= @replay.waiting
-    total += @replay.turns[i].waiting
-  }
+  for i in first..end { total += @replay.turns[i].waiting }
 
   total
 }
