@@ -57,6 +57,36 @@ A CSV file has a row for each task, in order. Limits are in metres and metres a 
     Clean and inspect the brace,600,2.0,0.5,yes
     Weld,540,1.75,1.0,no
 
+Two more columns are optional. Each takes a blank, or a whole number from 0 to 10080. This job is
+part of demo/dived.csv.
+
+    task,minutes,max_wave_m,max_current_m_s,can_pause,setup_minutes,start_within_minutes
+    Cut out the crack,360,2.0,0.5,yes,30,
+    Seal,120,1.5,0.5,no,20,
+    Heat,60,2.0,1.0,no,,120
+    Weld,540,1.75,1.0,no,15,0
+
+`setup_minutes` begins every spell of work on the task, including its first. Blank means 0. Those
+minutes have to be unbroken and within the task's limits. They count as working, but don't advance
+the task.
+- A task that can't pause sets up once, as part of its window.
+- One that can pause begins a spell as soon as the set-up and one more minute will fit, and carries
+  on until it's done or the limits are passed. Shorter calms are waiting.
+- "No waiting" has one set-up for each task. If any task has a set-up, a line under the durations
+  gives the finished replays' mean time in set-ups after each task's first.
+
+`start_within_minutes` links the task to the one before. It has to start, with its set-up, at most
+that long after that one ends, so 0 means at once. Blank means no link. Both have to be tasks that
+can't pause. Tasks that are joined by links form a group.
+- A group starts only when all of it can be done, with every link kept, and then each task starts as
+  early as it can. Between its tasks the sea may be rough, but has to be recorded or bridged.
+- If it doesn't fit before missing data or the end of the record, none of it is started.
+- The report ranks it as one task, such as `4-6: Seal + Heat + Weld`. The CSV charges a wait to the
+  task that's next, so a group that never started has all of its wait on its first task.
+
+Any other column is ignored. A misspelt heading would lower the quote, so each ignored heading that
+isn't blank is named in a warning on standard error.
+
 ## The servers
 `WAVES_URL` and `CURRENTS_URL` each name one site's record. The command gets `URL/2020.json` and so
 on for each year, so a folder of static files will do.
@@ -78,8 +108,9 @@ on for each year, so a folder of static files will do.
   but one that a sea could have, such as 0 or 9.99, is taken for a measurement. A year with no data
   has an empty list, since a 404 is an error.
 
-Thirty years of currents at one a minute, from a local server, took about 4 s and 470 MB for the
-demo's job, and 10 s and 1.9 GB for a job of 100 tasks.
+Thirty years of currents at one a minute, from a local server, took about 3 s and 430 MB for either
+of the demo's jobs, and no more for a group that never fits. A job of 100 tasks, linked or not, took
+8 to 10 s and up to 500 MB.
 
 ## What's proved
 The proofs begin once the options, the job file and each page's JSON have been read. They end with
@@ -103,9 +134,18 @@ the figures, before those are written as text.
 **The replays,** with or without bridging. A bridged minute counts as part of the record.
 - Each date from the season's first day to its last, in the chosen years, is replayed once, from its
   midnight. No other date is.
-- A task that can't pause is done whole, in the first window that's entirely within its limits, or
-  isn't started. One that can pause works in every workable minute and no other, until it's done.
-  Each task is ready the minute that the one before it is done.
+- Each task is ready the minute that the one before it is done.
+- A task that can't pause is set up and done whole, in a window that's entirely within its limits,
+  or isn't started.
+- One that can pause advances in just those workable minutes that follow a whole set-up of workable
+  minutes, all since it was ready, until it's done. Its working time is those minutes, and one
+  set-up for each unbroken run of them. With no set-up, that's every workable minute and no other.
+- A group is done whole or isn't started, and no link is ever broken.
+- If any timetable fits a group that a replay reaches, the group is done, and none of its tasks
+  starts later than in that timetable. So a task that can't pause and has no links takes its first
+  window.
+- A finished replay's working time, less what it counts as setting up again, is the tasks' minutes
+  and one set-up each.
 - Working and waiting minutes add up exactly to each replay's duration, finished or not.
 - A replay never crosses a minute that either record lacks, and nothing else leaves it unfinished.
   It's put down to the end of the record only if no later minute is in both records.
@@ -117,15 +157,18 @@ the figures, before those are written as text.
 - A percentile is the shortest duration that so many of the finished replays kept within.
   Unfinished replays don't count.
 - The worst replay is the longest that finished, and the earliest if several tie.
-- The ranking has each task once, with all of its waiting in the finished replays, longest first.
-  Ties keep the job's order, and the tasks' waits add up to those replays' waiting.
+- The ranking has each group, and each task that's in none, once, with all of its waiting in the
+  finished replays, longest first. Ties keep the job's order, and the waits add up to those
+  replays' waiting.
 - Vessel days are rounded up, and the division for a mean or a share is to the nearest whole number.
 
 No sum, division or index in src/ can overflow or fail, for any input. That doesn't cover Stet's
 libraries, or running out of memory.
 
 ## What's only tested
-- Reading the options, the servers' addresses, the job file and a page's JSON.
+- Reading the options, the servers' addresses, the job file and a page's JSON. That includes the
+  messages for a bad set-up or link, and the warnings about ignored headings.
+- That a job with neither set-ups nor links gets the same report and CSV as before those were added.
 - The HTTP calls: each page's address, the retries, the redirects, and the limits on time and size.
 - Which figure goes on which line of the report or in which column of the CSV, and how it's written.
   That includes what's divided for a mean or a share, and grouping the replays into seasons.
@@ -134,9 +177,9 @@ libraries, or running out of memory.
 - The exit codes, saving the CSV, and that `--csv` won't overwrite the job.
 
 The tests include failing servers, and compare each replay and each line of the report with a
-separate model, over 30 years. The only servers that have been tried are the demo's, static files
-and fakes, over HTTP and HTTPS.
+separate model, over 30 years, for both of the demo's jobs. The only servers that have been tried
+are the demo's, static files and fakes, over HTTP and HTTPS.
 
 ## What's checked at run time
 The table of durations is only made if some replay finished. It checks that again, and would panic
-if none had.
+if none had. Finding the line of a bad link would panic if its task had no row in the file.
