@@ -6,8 +6,8 @@ None.
 ## Rules that must always hold
 1. A task that can't pause starts only when its entire window, with its set-up, is within limits.
 2. Tasks are done in order, and only in minutes when both the waves and the current are within the
-   task's limits. The vessel never waits longer than those limits, the set-ups and the links
-   make it.
+   task's limits. The vessel never waits longer than those limits, the set-ups, the links and the
+   working hours make it.
 3. Working and waiting minutes add up exactly to each replay's duration.
 4. Only wave gaps within the length that the user asked for are bridged. Any other missing minute is
    never taken for good or bad weather. A replay that runs into one, or into the end of the record,
@@ -16,15 +16,20 @@ None.
 6. A server that fails or sends nonsense stops the run. It never turns into a report.
 7. No minute between two measured readings, adjoining or bridged, is taken as calmer than either of
    them.
-8. All that's proved of the replays holds with or without bridging, set-ups and links.
+8. All that's proved of the replays holds with or without bridging, set-ups, links and working hours.
 9. A group of linked tasks is done whole or isn't started, and no link is ever broken.
 10. No minute advances a task without a full set-up earlier in the same unbroken spell.
 11. A job that uses neither `setup_minutes` nor `start_within_minutes` gives the same report and CSV
     as it did before there were such columns.
+12. Nobody works or sets up in a minute outside `--hours`.
+13. Without `--hours`, the report and the CSV are the same as before there was such an option.
 
 ## Other rules
-- A replay starts at 00:00 UTC, and work goes on round the clock. Pausing takes no time, and
-  resuming takes only the task's set-up.
+- A replay starts at 00:00 UTC, even if that's outside `--hours` or partway through a shift.
+- Pausing takes no time, and resuming takes only the task's set-up. That goes for the end of a shift
+  too.
+- A job that can't fit in the hours isn't refused. Its replays wait until the record stops them, as
+  they do for a calm that never comes.
 - A set-up can't begin until the task before is done, however long the sea has been calm.
 - A level that equals a limit is within it.
 - A wait is charged to the task that's next or under way. That includes calm minutes that are too
@@ -33,8 +38,8 @@ None.
 - A reading is raised only to the next one's measured value, and never to what that was raised to.
 - A gap begins when the interval of the reading before it is over, or at a null that comes sooner.
 - A replay stops at the first minute that either record lacks and that isn't bridged, even if the
-  other record shows that it would have been waiting. One that starts in such a minute, or before
-  the record begins, has run into missing data after 0 minutes.
+  other record or the hours show that it would have been waiting. One that starts in such a minute,
+  or before the record begins, has run into missing data after 0 minutes.
 - The record ends with the last minute that has a measured current, and measured or bridged waves.
   Nulls after that count as the end of the record, even a whole year of them.
 - The season limits only the starting dates. A replay may run past its last day, but nothing is
@@ -44,9 +49,11 @@ None.
 - Tasks and groups are ranked by their waiting in finished replays, and ties keep the job's order.
 - Mean waits and shares are rounded to the nearest minute and percent, with halves going up, so the
   shares may not add up to 100.
-- The line on setting up again is left out if no replay finished, as the table of durations is.
+- The lines on setting up again and on waiting outside the hours are left out if no replay finished,
+  as the table of durations is. A mean of 0 is still given.
 - If replays tie for worst, the report names the earliest date.
-- A replay hasn't crossed a bridged gap if it was only in the reading before that gap.
+- A replay hasn't crossed a bridged gap if it was only in the reading before that gap. It has if it
+  was in the gap only outside the hours.
 - The warning at the top is left out if no replay finished. It changes no figure and no exit code.
 - The end of the report warns if any unfinished replay had already lasted as long as the bad year.
 - A link that isn't allowed is reported on the line that has its number.
