@@ -4,6 +4,7 @@ import ./minutes { Span }
 import ./replay { Plan }
 import ./sea { Limits, Sea }
 import ./series { Level, Reading, Series }
+import ./shift { Hours }
 import ./trials { Trial }
 
 // Returns a record that begins at minute `start`, and has a reading every `interval` minutes.
@@ -26,6 +27,8 @@ pub fn spans(bounds: [(Int, Int)]) -> List<Span> {
 pub fn task_of(name: Str, minutes: Length, wave: Level, current: Level, can_pause: Bool) -> Task {
   Task { name, minutes, limits: Limits { wave, current }, can_pause }
 }
+
+pub fn hours_of(text: Str) -> Hours { Hours.read(text) else panic("bad hours") }
 
 // A job and its replays from the first six days of 1970. The first two days are too rough to weld,
 // the fourth has no wave data, and the record ends with the fifth.

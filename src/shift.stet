@@ -1,0 +1,68 @@
+// The hours that the dive team works, which are the same every day.
+import ./minutes { Minute, MinuteSet, Span }
+
+const minutes_per_day = 24 * 60
+
+pub type TimeOfDay = Int where 0 <= it < minutes_per_day  // in minutes after 00:00 UTC
+
+// From `start` up to, but not including, `end`. If `end` is earlier, the shift runs over midnight.
+pub data Hours { start: TimeOfDay, end: TimeOfDay } where start != end
+
+pub Hours is Shown, FromText {
+  misfit = "must be two different times from 00:00 to 23:59, as in 06:00..18:00"
+
+  fn text(self) -> Text { "{time_text(@start)}..{time_text(@end)}" }
+
+  fn read(text: Str) -> Hours? {
+    (before, after) = text.cut_text("..")
+    start = try read_time(before)
+    end = try read_time(try after)
+    if start != end { Hours { start, end } } else { none }
+  }
+}
+
+fn time_text(time: TimeOfDay) -> Text { "{(time / 60).zero_pad(2)}:{(time % 60).zero_pad(2)}" }
+
+fn read_time(text: Str) -> TimeOfDay? {
+  (before, after) = text.cut(':')
+  hour = try two_digits(before, below: 24)
+  minute = try two_digits(try after, below: 60)
+  hour * 60 + minute
+}
+
+fn two_digits(text: Str, below: Int) -> Size? {
+  number = try Size.of(try text.parse_digits(10))
+  if text.size == 2 and number < below { number } else { none }
+}
+
+pub spec fn Hours.has(self, minute: Int) -> Bool {
+  time = minute.floor_mod(24 * 60)
+  if @start < @end { @start <= time < @end } else { time >= @start or time < @end }
+}
+
+fn Hours.length(self) -> TimeOfDay { (@end - @start).floor_mod(minutes_per_day) }
+
+// Returns those of the set's minutes that are within the hours.
+pub fn Hours.select(self, set: MinuteSet) -> MinuteSet {
+  claim every minute: Int { result.has(minute) == (set.has(minute) and @has(minute)) }
+
+  (some(first), some(last)) = (set.spans.first(), set.spans.last()) else return MinuteSet.new()
+  set.intersection(@minutes_between(first.start, last.end))
+}
+
+fn Hours.minutes_between(self, from: Minute, until: Minute) -> MinuteSet {
+  claim every minute: Int {
+    result.has(minute) == (from <= minute < until and @has(minute))
+  }
+
+  // The first shift is the latest to have begun by `from`.
+  var shifts = MinuteSet.new(), begins = from - (from - @start).floor_mod(minutes_per_day)
+  while begins < until {
+    start = max(begins, from)
+    end = min(begins + @length(), until)
+    if start < end { shifts.append(Span { start, end }) }
+    begins += minutes_per_day
+  }
+
+  shifts
+}
