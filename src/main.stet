@@ -121,8 +121,8 @@ spec fn are_as_asked(options: Options, job_tasks: [Task], all: [Trial]) -> Bool 
     and any fetch_sea(years, _) returned sea {
       years == options.years
         and sea.max_wave_gap == options.bridge_waves
-        and any Plan.new(_, _) returned plan {
-          plan.is_for(job_tasks, sea) and trials.are_replays_of(all, plan, dates)
+        and any Plan.new(_, _, _) returned plan {
+          plan.is_for(job_tasks, sea, none) and trials.are_replays_of(all, plan, dates)
         }
     }
 }

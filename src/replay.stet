@@ -2,24 +2,31 @@
 import ./job { Group, Task }
 import ./minutes { Minute, MinuteSet }
 import ./sea { Sea }
+import ./shift { Hours }
 import ./stage { Stage, Turn }
 
-// A job and its sea, with the work that all replays share. `sea` is kept for the claims to refer
-// to.
+// A job, its sea and its hours, with the work that all replays share. `sea` is kept for the claims
+// to refer to.
 pub type Plan {
   pub readonly stages: List<Stage>,
   recorded: MinuteSet,
   measured_waves: MinuteSet,
   sea: Sea,
+  hours: Hours?,  // none if work goes on round the clock
 }
   claim every minute: Int { @recorded.has(minute) == @sea.is_recorded(minute) }
   claim every minute: Int { @measured_waves.has(minute) == @sea.waves.is_known(minute) }
   claim every each in @stages {
     every minute: Int {
-      each.workable.has(minute) == @sea.is_within(each.task.limits, minute)
+      each.workable.has(minute)
+        == (@sea.is_within(each.task.limits, minute) and is_on_shift(@hours, minute))
     }
   }
   claim every i in 0..@stages.size { has_right_starts(@stages, i, @recorded) }
+
+spec fn is_on_shift(hours: Hours?, minute: Int) -> Bool {
+  if hours is some(daily) { daily.has(minute) } else { true }
+}
 
 // Says whether a task can start just when it has room, and the start of any task that's linked to
 // it is in reach.
@@ -63,18 +70,22 @@ pub fn Replay.duration(self) -> Size {
   @end - @start
 }
 
-pub spec fn Plan.is_for(self, tasks: [Task], sea: Sea) -> Bool {
+pub spec fn Plan.is_for(self, tasks: [Task], sea: Sea, hours: Hours?) -> Bool {
   identical(@sea, sea)
+    and @hours == hours
     and @stages.size == tasks.size
     and every i, task in tasks { identical(@stages[i].task, task) }
 }
 
-pub fn Plan.new(tasks: [Task], take sea: Sea) -> Plan {
+pub fn Plan.new(tasks: [Task], take sea: Sea, hours: Hours? = none) -> Plan {
   proved require job.has_valid_links(tasks)
-  claim result.is_for(tasks, old sea)
+  claim result.is_for(tasks, old sea, hours)
 
   recorded = sea.recorded_minutes()
-  var stages = tasks.map(task => Stage.new(task, sea.workable_minutes(task.limits)))
+  var stages = tasks.map(task => {
+    calm = sea.workable_minutes(task.limits)
+    Stage.new(task, if hours is some(daily) { daily.select(calm) } else { calm })
+  })
 
   // Going backward leaves each task just the starts from which the rest of its group can be done.
   // So a replay can take the first start of each task in turn, and never has to go back.
@@ -88,7 +99,7 @@ pub fn Plan.new(tasks: [Task], take sea: Sea) -> Plan {
     if tasks[i].link is some(link) { stages[i - 1].link_to(stages[i], link, recorded) }
   }
 
-  Plan { stages, recorded, measured_waves: sea.waves.known_minutes(), sea }
+  Plan { stages, recorded, measured_waves: sea.waves.known_minutes(), sea, hours }
 }
 
 // Says whether each turn keeps its task's rules, and begins when the task before it is done.
@@ -144,13 +155,15 @@ pub fn Plan.replay(self, start: Minute) -> Replay {
     result.working - result.repeated_setup == @stages.sum(each => each.task.window())
   }
 
-  // Nobody is caught by the sea partway through a task that can't pause.
+  // Nobody is caught by the sea, or by the end of the shift, partway through a task that can't
+  // pause.
   claim every i, turn in result.turns {
     task = @stages[i].task
     if not task.can_pause and turn.working > 0 {
       began = turn.end - task.minutes - task.setup
-      began >= turn.ready
-        and every minute in began..turn.end { @sea.is_within(task.limits, minute) }
+      began >= turn.ready and every minute in began..turn.end {
+        @sea.is_within(task.limits, minute) and is_on_shift(@hours, minute)
+      }
     }
   }
 
@@ -199,8 +212,8 @@ pub fn Plan.replay(self, start: Minute) -> Replay {
 // ## Timetables
 
 // Says whether a group of tasks that can't pause could be done after `ready`, with each task
-// starting at the minute that `timetable` has at its position. This looks only at the job and the
-// sea.
+// starting at the minute that `timetable` has at its position. This looks only at the job, the sea
+// and the hours.
 pub spec fn Plan.fits(self, group: Group, ready: Int, timetable: [Int]) -> Bool {
   group.end <= @stages.size and group.end <= timetable.size and every i in group.first..group.end {
     task = @stages[i].task
@@ -210,7 +223,9 @@ pub spec fn Plan.fits(self, group: Group, ready: Int, timetable: [Int]) -> Bool 
       and start >= free
       and (i == group.first or (task.link is some(link) and start - free <= link))
       and (every minute in free..start { @sea.is_recorded(minute) })
-      and every minute in start..start + task.window() { @sea.is_within(task.limits, minute) }
+      and every minute in start..start + task.window() {
+        @sea.is_within(task.limits, minute) and is_on_shift(@hours, minute)
+      }
   }
 }
 

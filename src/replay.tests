@@ -1,4 +1,4 @@
-import ./helpers { series_of, task_of }
+import ./helpers { hours_of, series_of, task_of }
 import ./series { Level }
 
 // ## Examples
@@ -81,6 +81,42 @@ test "a group that has the longest task that a job can hold isn't started" {
   expect totals(plan.replay(0)) == (:end_of_record, 0, 120)
 }
 
+// The sea is calm for three days, unless the test gives other waves for each hour.
+fn in_shifts(hours: Str, tasks: [Task], waves: [Level?] = List<Level?>.filled(72, 1.0)) -> Plan {
+  sea = Sea { waves: series_of(60, waves), currents: series_of(72 * 60, [0.1]) }
+  Plan.new(tasks, sea, hours_of(hours))
+}
+
+fn weld(minutes: job.Length) -> Task { task_of("Weld", minutes, 1.5, 0.5, can_pause: false) }
+
+test "a task that can't pause has to fit in one shift, with its set-up" {
+  expect totals(in_shifts("06:00..18:00", [Task { ..weld(700), setup: 20 }]).replay(0))
+    == (:finished, 720, 360)
+  expect totals(in_shifts("06:00..18:00", [Task { ..weld(700), setup: 21 }]).replay(0))
+    == (:end_of_record, 0, 72 * 60)
+}
+
+test "a task that can't pause may run over midnight, if the shift does" {
+  expect totals(in_shifts("20:00..04:00", [weld(480)]).replay(0)) == (:finished, 480, 1200)
+}
+
+test "a link's minutes run on through the night" {
+  // The second weld can't be done in the same shift as the first.
+  (link, waits) = each((840, [360, 840]), (720, [480, 720]))
+  plan = in_shifts("06:00..18:00", [weld(600), Task { ..weld(600), link }])
+  expect plan.replay(0).turns.map(turn => Int(turn.waiting)) == waits
+}
+
+test "a group isn't started if the night would break its link" {
+  plan = in_shifts("06:00..18:00", [weld(600), Task { ..weld(600), link: 719 }])
+  expect totals(plan.replay(0)) == (:end_of_record, 0, 72 * 60)
+}
+
+test "missing data stops a replay, even outside the hours" {
+  waves: List<Level?> = [1.0, 1.0, none] + List<Level?>.filled(69, 1.0)
+  expect totals(in_shifts("06:00..18:00", [weld(60)], waves).replay(0)) == (:missing_data, 0, 120)
+}
+
 // ## A model that goes a minute at a time
 
 // The last step is missing data. Many are calm, so that replays often finish.
@@ -113,7 +149,13 @@ fn Record.level_at(self, minute: Int, max_gap: Int = 0) -> Level? {
   max(try level_of(@steps[last]), try level_of(@steps[last + 1 + nulls]))
 }
 
-data Records { waves: Record, currents: Record, max_gap: SmallGap }
+data Records { waves: Record, currents: Record, max_gap: SmallGap, hours: Hours? = none }
+
+// Going forward round the clock, a minute of the shift comes to its end before its next start.
+fn Records.is_resting(self, minute: Int) -> Bool {
+  hours = @hours else return false
+  (hours.start - minute - 1).floor_mod(1440) < (hours.end - minute - 1).floor_mod(1440)
+}
 
 fn Records.suits(self, work: Work, start: Int, length: Int) -> Bool {
   List.filled_by(length, i => start + i).all(minute => {
@@ -121,6 +163,7 @@ fn Records.suits(self, work: Work, start: Int, length: Int) -> Bool {
       and @currents.level_at(minute) is some(current)
       and wave <= F64(work.wave)
       and current <= F64(work.current)
+      and not @is_resting(minute)
   })
 }
 
@@ -208,7 +251,7 @@ fn check_against_model(records: Records, works: [Work]) {
     Task { ..plain, setup: work.setup, link: link_at(works, i) }
   })
 
-  plan = Plan.new(tasks, sea)
+  plan = Plan.new(tasks, sea, records.hours)
   for start in 0..60 by 3 {
     replay = plan.replay(start)
     expected = model(records, works, start)
@@ -233,4 +276,22 @@ test "groups match the model" (waves: Record, works: [(Work, Brief); 3], gap: Sm
   slack = Record { interval: 6, start: 1, steps: [0; 24] }
   group = works.map(((work, link)) => Work { ..work, can_pause: false, link })
   check_against_model(Records { waves, currents: slack, max_gap: each(gap, 12) }, group)
+}
+
+// The records last for a couple of hours at most, so these are short rests and short shifts.
+type EarlyTime = Int where 0 <= it <= 60
+
+test "replays in shifts match the model" (
+  waves: Record,
+  works: [Work; 3],
+  from: EarlyTime,
+  length: SmallGap,
+  gap: SmallGap,
+) {
+  slack = Record { interval: 6, start: 1, steps: [0; 24] }
+  until = from + length + 1
+  hours = each(Hours { start: until, end: from }, Hours { start: from, end: until + 20 })
+  group = works.map(work => Work { ..work, can_pause: false })
+  check_against_model(Records { waves, currents: slack, max_gap: gap, hours }, works)
+  check_against_model(Records { waves, currents: slack, max_gap: 12, hours }, group)
 }

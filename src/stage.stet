@@ -2,8 +2,9 @@
 import ./job { Task, UpToAWeek }
 import ./minutes { Minute, MinuteSet }
 
-// A task, the minutes in which the sea is within its limits, and those in which a spell of work on
-// it can start. All replays share the starts, so none has to search the record for a window.
+// A task, the minutes that are within its limits and the working hours, and those in which a spell
+// of work on it can start. All replays share the starts, so none has to search the record for a
+// window.
 pub type Stage {
   pub readonly task: Task,
   pub readonly workable: ProofOnly<MinuteSet>,
@@ -14,7 +15,7 @@ pub type Stage {
     if @starts.has(start) { @has_room(start) } else { not (@task.can_pause and @has_room(start)) }
   }
 
-// Says whether the task's shortest spell would be within its limits, if it began at `start`.
+// Says whether the task's shortest spell would all be workable, if it began at `start`.
 pub spec fn Stage.has_room(self, start: Int) -> Bool {
   @workable.has_all(start, start + @task.setup + if @task.can_pause { 1 } else { @task.minutes })
 }
