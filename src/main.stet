@@ -1,4 +1,5 @@
-// days-lost JOB --years 2015..2024 [--season 04-01..09-30] [--bridge-waves MINUTES] [--csv FILE]
+// days-lost JOB --years 2015..2024 [--season 04-01..09-30] [--hours 06:00..18:00]
+//   [--bridge-waves MINUTES] [--csv FILE]
 //
 // Fetches wave and current records from WAVES_URL and CURRENTS_URL, replays the job from each date
 // of the season, and prints a report.
@@ -18,6 +19,7 @@ import ./replay { Plan }
 import ./report
 import ./sea { Sea }
 import ./series { MaxGap, Series }
+import ./shift { Hours }
 import ./trials { Trial }
 
 // Replays a job through years of wave and current records, from WAVES_URL and CURRENTS_URL.
@@ -25,6 +27,7 @@ data Options {
   job_file: cli.File,                  // a CSV file with a row for each task
   years: Years,                        // the years to fetch, as in 2015..2024
   season: Season = calendar.all_year,  // the dates to start from, as in 04-01..09-30
+  hours: Hours?,                       // the daily shift in UTC, as in 06:00..18:00
   bridge_waves: MaxGap = 0,            // the longest gap in the waves to bridge, from 0 to 360
   csv: cli.File?,                      // where to save a row for each starting date
 }
@@ -33,6 +36,7 @@ Options is cli.Cli {
   job_file as "JOB",
   years as "--years YEARS",
   season as "--season DAYS",
+  hours as "--hours HOURS",
   bridge_waves as "--bridge-waves MINUTES"
 }
 
@@ -112,7 +116,7 @@ fn fetch_sea(years: Years, max_wave_gap: MaxGap) -> Sea {
 }
 
 // Says whether these are the replays of the job that was read, through the records that were
-// fetched, from each date that the options ask for.
+// fetched, in the hours and from each date that the options ask for.
 spec fn are_as_asked(options: Options, job_tasks: [Task], all: [Trial]) -> Bool {
   dates = calendar.starting_dates(options.years, options.season)
   (any read_job(file) returned got {
@@ -122,7 +126,7 @@ spec fn are_as_asked(options: Options, job_tasks: [Task], all: [Trial]) -> Bool 
       years == options.years
         and sea.max_wave_gap == options.bridge_waves
         and any Plan.new(_, _, _) returned plan {
-          plan.is_for(job_tasks, sea, none) and trials.are_replays_of(all, plan, dates)
+          plan.is_for(job_tasks, sea, options.hours) and trials.are_replays_of(all, plan, dates)
         }
     }
 }
@@ -171,7 +175,8 @@ fn run(options: Options) {
     fail Failure { problem: :bad_input, message: "those years have no date in that season" }
   }
 
-  all = trials.run(Plan.new(job_tasks, fetch_sea(options.years, options.bridge_waves)), dates)
+  sea = fetch_sea(options.years, options.bridge_waves)
+  all = trials.run(Plan.new(job_tasks, sea, options.hours), dates)
   if options.csv is some(file) {
     save(file, export.to_csv(all, job_tasks.size)) catch e {
       fail Failure { problem: :output_lost, message: "can't save the replays: {e}" }

@@ -547,6 +547,67 @@ test "a link that isn't allowed exits with 2, and no server is called" {
   })
 }
 
+// ## Working hours
+
+fn clean_in_shifts(hours: Str, minutes: Int, setup: Str = "") -> CommandResult {
+  serve_calm_june()
+  run_job("setup_minutes", "Clean,{minutes},1.5,0.5,yes,{setup}\n", "--hours {hours}")
+}
+
+test "work stops when the shift ends, and carries on in the next" {
+  with_servers(() => {
+    result = clean_in_shifts("06:00..18:00", 900)
+    expect result.exit_code == 0 and first_row() == "2021-06-01,finished,1980,900,1080,1080"
+    expect result.stdout.contains("\nNo waiting               0d 15h 00m            1\n")
+
+    expect clean_in_shifts("06:00..18:00", 720).exit_code == 0
+    expect first_row() == "2021-06-01,finished,1080,720,360,360"
+    expect clean_in_shifts("06:00..18:00", 721).exit_code == 0
+    expect first_row() == "2021-06-01,finished,1801,721,1080,1080"
+  })
+}
+
+test "the next shift begins with a set-up" {
+  with_servers(() => {
+    result = clean_in_shifts("06:00..18:00", 900, setup: "30")
+    expect result.exit_code == 0 and first_row() == "2021-06-01,finished,2040,960,1080,1080"
+  })
+}
+
+test "a shift isn't broken by midnight" {
+  with_servers(() => {
+    result = clean_in_shifts("20:00..04:00", 600, setup: "30")
+    expect result.exit_code == 0 and first_row() == "2021-06-01,finished,1620,660,960,960"
+  })
+}
+
+test "a wait is charged to the next task, whether it's for the shift or the sea" {
+  with_servers(() => {
+    serve_calm_june()
+    serve("waves", "1.0 1.0 1.0 2.0 1.0 1.0 1.0 1.0 2.0 " + "1.0 ".repeat(30 * 24 - 9))
+    write_file("job.csv", "{header}Clean,60,1.5,0.5,yes\nCut,120,1.5,0.5,yes\n")
+    result = run_command("job.csv {one_date} --hours 06:00..18:00 --csv out.csv")
+    expect result.exit_code == 0 and first_row() == "2021-06-01,finished,660,180,480,360,120"
+  })
+}
+
+test "a task that can't pause and is longer than the shift never finishes" {
+  with_servers(() => {
+    serve_calm_june()
+    result = run_weld(721, "{one_date} --hours 06:00..18:00")
+    expect result.exit_code == 1 and first_replay() == "2021-06-01,end_of_record,43200,0,43200"
+  })
+}
+
+test "--hours takes only two different times, and no server is called otherwise" {
+  with_servers(() => {
+    value = each("6..18", "06:00..06:00", "12:00..24:00", "06:00", "")
+    result = run_command("{june} --hours {value}")
+    expect result.exit_code == 2 and result.stdout == "" and result.stderr.contains("--hours")
+    expect Peers.respond never called
+  })
+}
+
 // ## Ignored headings
 
 test "each ignored heading gets a warning, and nothing else changes" {

@@ -19,12 +19,17 @@ unset WAVES_URL CURRENTS_URL
 printf 'task,minutes,max_wave_m,max_current_m_s,can_pause\nWeld,60,1.5,0.5,no\n' > job.csv
 
 expect 0 usage "$PROGRAM" --help
+expect 0 '--hours' "$PROGRAM" --help
 expect 2 'no such file or folder' "$PROGRAM" absent.csv --years 2020..2021
 expect 2 'as in 2015..2024' "$PROGRAM" job.csv --years 2020
 expect 2 'set both WAVES_URL and CURRENTS_URL' "$PROGRAM" job.csv --years 2020..2021
 expect 2 WAVES_URL env WAVES_URL=nonsense "$PROGRAM" job.csv --years 2020..2021
 expect 2 bridge-waves "$PROGRAM" job.csv --years 2021..2021 --bridge-waves 361
 expect 2 WAVES_URL "$PROGRAM" job.csv --years 2021..2021 --bridge-waves 360
+expect 2 hours "$PROGRAM" job.csv --years 2021..2021 --hours 6..18
+expect 2 hours "$PROGRAM" job.csv --years 2021..2021 --hours 06:00..06:00
+expect 2 hours "$PROGRAM" job.csv --years 2021..2021 --hours 12:00..24:00
+expect 2 WAVES_URL "$PROGRAM" job.csv --years 2021..2021 --hours 20:00..04:00
 
 # A misspelt heading is named before the servers' addresses are checked.
 cat > job.csv <<END
