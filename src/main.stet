@@ -142,9 +142,10 @@ fn save(file: cli.File, text: Str) {
 
 fn run(options: Options) {
   // The report and the CSV are made from those replays, so there's neither if a server fails.
-  claim before report.summary(listed, season, all, is_bridging) {
+  claim before report.summary(listed, season, all, is_bridging, hours) {
     season == options.season
       and is_bridging == (options.bridge_waves > 0)
+      and hours == options.hours
       and are_as_asked(options, listed, all)
   }
 
@@ -156,7 +157,7 @@ fn run(options: Options) {
   claim never uses Stdout except [io.write_stdout, save]
   claim never uses files except [files.read, save]
   claim before io.write_stdout(bytes) {
-    any report.summary(_, _, _, _) returned text { bytes == text.bytes }
+    any report.summary(_, _, _, _, _) returned text { bytes == text.bytes }
   }
 
   claim before save(_, saved) {
@@ -183,7 +184,8 @@ fn run(options: Options) {
     }
   }
 
-  summary = report.summary(job_tasks, options.season, all, is_bridging: options.bridge_waves > 0)
+  is_bridging = options.bridge_waves > 0
+  summary = report.summary(job_tasks, options.season, all, is_bridging, options.hours)
   io.write_stdout(summary) catch e {
     fail Failure { problem: :output_lost, message: "the report is incomplete: {e}" }
   }

@@ -559,6 +559,7 @@ test "work stops when the shift ends, and carries on in the next" {
     result = clean_in_shifts("06:00..18:00", 900)
     expect result.exit_code == 0 and first_row() == "2021-06-01,finished,1980,900,1080,1080"
     expect result.stdout.contains("\nNo waiting               0d 15h 00m            1\n")
+    expect result.stdout.contains("  2\nMean wait outside 06:00..18:00 UTC: 0d 18h 00m.\n\n")
 
     expect clean_in_shifts("06:00..18:00", 720).exit_code == 0
     expect first_row() == "2021-06-01,finished,1080,720,360,360"
@@ -571,6 +572,13 @@ test "the next shift begins with a set-up" {
   with_servers(() => {
     result = clean_in_shifts("06:00..18:00", 900, setup: "30")
     expect result.exit_code == 0 and first_row() == "2021-06-01,finished,2040,960,1080,1080"
+    expect result.stdout.contains("""
+      Worst (from 2021-06-01)  1d 10h 00m            2
+      Mean time lost to setting up again: 0d 00h 30m.
+      Mean wait outside 06:00..18:00 UTC: 0d 18h 00m.
+
+      Waiting for task
+      """)
   })
 }
 
@@ -578,6 +586,7 @@ test "a shift isn't broken by midnight" {
   with_servers(() => {
     result = clean_in_shifts("20:00..04:00", 600, setup: "30")
     expect result.exit_code == 0 and first_row() == "2021-06-01,finished,1620,660,960,960"
+    expect result.stdout.contains("\nMean wait outside 20:00..04:00 UTC: 0d 16h 00m.\n")
   })
 }
 
@@ -588,6 +597,14 @@ test "a wait is charged to the next task, whether it's for the shift or the sea"
     write_file("job.csv", "{header}Clean,60,1.5,0.5,yes\nCut,120,1.5,0.5,yes\n")
     result = run_command("job.csv {one_date} --hours 06:00..18:00 --csv out.csv")
     expect result.exit_code == 0 and first_row() == "2021-06-01,finished,660,180,480,360,120"
+    expect result.stdout.contains("\nMean wait outside 06:00..18:00 UTC: 0d 06h 00m.\n")
+  })
+}
+
+test "the line on the hours is there even if no replay waited outside them" {
+  with_servers(() => {
+    expect clean_in_shifts("00:00..12:00", 720).stdout
+      .contains("\nMean wait outside 00:00..12:00 UTC: 0d 00h 00m.\n\nNo finished replay had to")
   })
 }
 
@@ -596,6 +613,7 @@ test "a task that can't pause and is longer than the shift never finishes" {
     serve_calm_june()
     result = run_weld(721, "{one_date} --hours 06:00..18:00")
     expect result.exit_code == 1 and first_replay() == "2021-06-01,end_of_record,43200,0,43200"
+    expect not result.stdout.contains("Mean wait outside")
   })
 }
 

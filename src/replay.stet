@@ -28,6 +28,10 @@ spec fn is_on_shift(hours: Hours?, minute: Int) -> Bool {
   if hours is some(daily) { daily.has(minute) } else { true }
 }
 
+spec fn count_off_shift(hours: Hours?, start: Int, end: Int) -> Int {
+  if hours is some(daily) { daily.count_outside(start, end) } else { 0 }
+}
+
 // Says whether a task can start just when it has room, and the start of any task that's linked to
 // it is in reach.
 spec fn has_right_starts(stages: [Stage], position: Int, recorded: MinuteSet) -> Bool {
@@ -54,6 +58,7 @@ pub type Replay {
   pub readonly working: Size,
   pub readonly waiting: Size,
   pub readonly repeated_setup: Size,  // the part of `working` in set-ups after each task's first
+  pub readonly outside_hours: Size,   // the part of `waiting` in which the team was off shift
   pub readonly turns: List<Turn>,
   pub readonly ending: Ending,
   pub readonly crossed_bridged_gap: Bool,
@@ -62,6 +67,7 @@ pub type Replay {
   claim @working == @turns.sum(turn => turn.working)
   claim @waiting == @turns.sum(turn => turn.waiting)
   claim @repeated_setup <= @working
+  claim @outside_hours <= @waiting
   claim @end == (@turns.last()?.end else @start)
 
 pub fn Replay.duration(self) -> Size {
@@ -134,6 +140,7 @@ pub spec fn Plan.is_followed_by(self, replay: Replay) -> Bool {
     and (replay.ending is :finished) == @is_done_by(replay.turns)
     and @keeps_links(replay.turns)
     and @ends_rightly(replay)
+    and replay.outside_hours == count_off_shift(@hours, replay.start, replay.end)
     and replay.crossed_bridged_gap
       == any minute in replay.start..replay.end { @sea.is_bridged(minute) }
 }
@@ -206,7 +213,20 @@ pub fn Plan.replay(self, start: Minute) -> Replay {
 
   // All of its minutes are recorded, so any whose waves weren't measured were bridged.
   crossed_bridged_gap = @measured_waves.first_absent(start) < now
-  Replay { start, end: now, working, waiting, repeated_setup, turns, ending, crossed_bridged_gap }
+
+  // Nobody works outside the hours, so all of those minutes were waiting.
+  outside_hours = if @hours is some(daily) { daily.time_outside(start, now) } else { 0 }
+  Replay {
+    start,
+    end: now,
+    working,
+    waiting,
+    repeated_setup,
+    outside_hours,
+    turns,
+    ending,
+    crossed_bridged_gap,
+  }
 }
 
 // ## Timetables

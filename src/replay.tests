@@ -167,7 +167,13 @@ fn Records.suits(self, work: Work, start: Int, length: Int) -> Bool {
   })
 }
 
-data Outcome { ending: Ending = :finished, working: Int = 0, again: Int = 0, waits: List<Int> = [] }
+data Outcome {
+  ending: Ending = :finished,
+  working: Int = 0,
+  again: Int = 0,
+  resting: Int = 0,
+  waits: List<Int> = [],
+}
 
 // Returns the link from the task at this position to the one before, if a job may have one there.
 fn link_at(works: [Work], position: Int) -> SmallGap? {
@@ -223,6 +229,7 @@ fn model(records: Records, works: [Work], start: Int) -> Outcome {
         spell += 1
       } else {
         outcome.waits[position] += 1
+        if records.is_resting(now) { outcome.resting += 1 }
         spell = 0
       }
 
@@ -258,6 +265,7 @@ fn check_against_model(records: Records, works: [Work]) {
     expect totals(replay) == (expected.ending, expected.working, expected.waits.sum())
     expect replay.turns.map(turn => Int(turn.waiting)) == expected.waits
     expect replay.repeated_setup == expected.again
+    expect replay.outside_hours == expected.resting
     for i, turn in replay.turns {
       if link_at(works, i) is some(link) { expect turn.progress > 0 and turn.waiting <= link }
     }

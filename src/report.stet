@@ -3,18 +3,26 @@ import printf
 import unicode { format_table }
 import ./calendar { Season }
 import ./job { Group, Task }
+import ./shift { Hours }
 import ./trials { Percent, Trial }
 
 const typical: Percent = 50
 const bad_year: Percent = 90
 const minutes_per_day = 24 * 60
 
-pub fn summary(tasks: [Task], season: Season, all: [Trial], is_bridging: Bool = false) -> Text {
+pub fn summary(
+  tasks: [Task],
+  season: Season,
+  all: [Trial],
+  is_bridging: Bool = false,
+  hours: Hours? = none,
+) -> Text {
   require all.size <= calendar.max_dates  // So the sums of their minutes can't overflow.
 
   // The durations and the ranking are drawn from all of the finished replays, and no others.
   claim before durations(given) { are_the_finished(given, all) }
   claim before setting_up_again(given) { are_the_finished(given, all) }
+  claim before waiting_outside(_, given) { are_the_finished(given, all) }
   claim before waiting(_, given) { are_the_finished(given, all) }
 
   finished = all.filter(trial => trial.is_finished())
@@ -31,6 +39,7 @@ pub fn summary(tasks: [Task], season: Season, all: [Trial], is_bridging: Bool = 
   if not finished.is_empty() {
     var figures = durations(finished)
     if tasks.any(task => task.setup > 0) { figures.add(setting_up_again(finished)) }
+    if hours is some(daily) { figures.add(waiting_outside(daily, finished)) }
     sections.append([figures, waiting(tasks, finished), seasons(season, all)])
   }
 
@@ -88,6 +97,13 @@ fn setting_up_again(finished: [Trial]) -> Text {
 
   total = finished.sum(trial => trial.replay.repeated_setup)
   "Mean time lost to setting up again: {days_and_time(rounded(total, finished.size))}.\n"
+}
+
+fn waiting_outside(hours: Hours, finished: [Trial]) -> Text {
+  require 1 <= finished.size <= calendar.max_dates
+
+  total = finished.sum(trial => trial.replay.outside_hours)
+  "Mean wait outside {hours} UTC: {days_and_time(rounded(total, finished.size))}.\n"
 }
 
 fn waiting(tasks: [Task], finished: [Trial]) -> Text {

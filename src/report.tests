@@ -1,5 +1,5 @@
 import time { Date }
-import ./helpers { series_of, six_days, task_of }
+import ./helpers { hours_of, series_of, six_days, task_of }
 import ./replay { Plan }
 import ./sea { Sea }
 import ./series { Level }
@@ -170,6 +170,18 @@ test "the time lost to setting up again is a rounded mean of the finished replay
   expect summary(tasks, calendar.all_year, all)
     .contains("Mean time lost to setting up again: 0d 00h 03m.")
   expect not summary(tasks, calendar.all_year, all[2..]).contains("setting up")
+}
+
+test "the wait outside the hours is a rounded mean of the finished replays" {
+  // The first day is rough, so its replay waits outside the hours for 1 + 721 minutes, and the
+  // second's for 1. The third's waits for a day, and then runs into the end of the record.
+  hours = hours_of("00:01..12:00")
+  tasks = [task_of("Weld", 60, 1.0, 1.0, can_pause: false)]
+  waves = series_of(720, [2.0, 2.0, 0.5, 0.5, 2.0, 2.0])
+  sea = Sea { waves, currents: series_of(3 * 1440, [0.5]) }
+  all = trials.run(Plan.new(tasks, sea, hours), [0, 1, 2].map(day => Date.from_day_number(day)))
+  expect summary(tasks, calendar.all_year, all, hours: hours)
+    .contains("Mean wait outside 00:01..12:00 UTC: 0d 06h 02m.")
 }
 
 test "a group is ranked as one task, with all of its tasks' waiting" {

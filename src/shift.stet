@@ -66,3 +66,27 @@ fn Hours.minutes_between(self, from: Minute, until: Minute) -> MinuteSet {
 
   shifts
 }
+
+// Counts the minutes from `start` up to `end` that are outside the hours.
+pub spec fn Hours.count_outside(self, start: Int, end: Int) -> Int {
+  claim 0 <= result <= max(end - start, 0)
+  decreases max(end - start, 0)
+
+  if end <= start { 0 } else { @count_outside(start, end - 1) + Int(not @has(end - 1)) }
+}
+
+// Returns that count. A replay may last for decades, so this doesn't go through its days.
+pub fn Hours.time_outside(self, start: Minute, end: Minute) -> Size {
+  proved require start <= end
+  claim result == @count_outside(start, end)
+
+  end - start - (@shift_time_until(end) - @shift_time_until(start))
+}
+
+// Returns a running total of the minutes within the hours, which is 0 when the shift starts on the
+// first day of 1970.
+fn Hours.shift_time_until(self, minute: Minute) -> Int {
+  elapsed = minute - @start
+  elapsed.floor_div(minutes_per_day) * @length()
+    + min(elapsed.floor_mod(minutes_per_day), @length())
+}

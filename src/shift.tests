@@ -72,3 +72,12 @@ test "only the set's own minutes are selected" {
   expect selected("06:00..18:00", [(1080, 1800)]) == []
   expect selected("06:00..18:00", []) == []
 }
+
+type Nearby = Int where -3000 <= it <= 3000
+
+test "the time outside the hours is all that isn't selected" (hours: Hours, a: Nearby, b: Nearby) {
+  (start, end) = (min(a, b), max(a, b) + 1)
+  within = selected("{hours}", [(start, end)]).sum(span => span.end - span.start)
+  expect hours.time_outside(start, end) == end - start - within
+  expect hours.time_outside(start, start) == 0
+}
