@@ -20,7 +20,7 @@ sys.dont_write_bytecode = True
 import servers
 
 Task = collections.namedtuple("Task", "name minutes wave current can_pause setup link")
-Replay = collections.namedtuple("Replay", "date outcome duration working waits crossed")
+Replay = collections.namedtuple("Replay", "date outcome duration working waits crossed outside")
 
 
 def read_job(path):
@@ -70,6 +70,16 @@ def flags(values, interval, limit):
 
 def both(first, second):
     return (int.from_bytes(first, "big") & int.from_bytes(second, "big")).to_bytes(len(first), "big")
+
+
+def shift_flags(hours):
+    """Returns a byte for each minute of a day, which is 1 from the first time round to the second."""
+    now, last = (datetime.datetime.strptime(time, "%H:%M") for time in hours.split(".."))
+    day = bytearray(1440)
+    while now.time() != last.time():
+        day[now.hour * 60 + now.minute] = 1
+        now += datetime.timedelta(minutes=1)
+    return bytes(day)
 
 
 def spells(task, calm, now, stop):
@@ -158,7 +168,7 @@ def ranking(tasks, replays):
     return sorted(zip(labels, totals), key=lambda pair: -pair[1])
 
 
-def model_report(tasks, replays, season, bridge):
+def model_report(tasks, replays, season, bridge, hours):
     """Yields the report's lines, with a bar between a table's cells."""
     finished = [replay for replay in replays if replay.outcome == "finished"]
     stopped = [replay for replay in replays if replay.outcome != "finished"]
@@ -183,6 +193,9 @@ def model_report(tasks, replays, season, bridge):
     if any(task.setup for task in tasks):
         lost = sum(replay.working - no_waiting for replay in finished)
         yield f"Mean time lost to setting up again: {clock(nearest(lost, len(finished)))}."
+    if hours:
+        outside = sum(replay.outside for replay in finished)
+        yield f"Mean wait outside {hours} UTC: {clock(nearest(outside, len(finished)))}."
 
     all_waiting = sum(replay.duration - replay.working for replay in finished)
     yield "Waiting for task|Mean wait|Share"
@@ -205,7 +218,7 @@ def model_report(tasks, replays, season, bridge):
         yield f"{overran} had already overrun the bad year, so it may be too low."
 
 
-def check(years, wave_interval, current_interval, season="01-01..12-31", buoy=servers.waves, bridge=0, job="job.csv"):
+def check(years, wave_interval, current_interval, season="01-01..12-31", buoy=servers.waves, bridge=0, job="job.csv", hours=None):
     tasks = read_job(DEMO / job)
     urls = {
         "WAVES_URL": servers.serve(0, "m", wave_interval, buoy),
@@ -213,6 +226,7 @@ def check(years, wave_interval, current_interval, season="01-01..12-31", buoy=se
     }
     command = [os.environ["PROGRAM"], DEMO / job, "--years", f"{years[0]}..{years[-1]}", "--season", season, "--csv", "out.csv"]
     command += ["--bridge-waves", str(bridge)] if bridge else []
+    command += ["--hours", hours] if hours else []
     report = subprocess.run(command, env={**os.environ, **urls}, check=True, stdout=subprocess.PIPE, text=True).stdout
 
     measured_waves = [value for year in years for _, value in buoy(year, wave_interval)]
@@ -224,7 +238,8 @@ def check(years, wave_interval, current_interval, season="01-01..12-31", buoy=se
 
     measured = flags(measured_waves, wave_interval, math.inf)
     recorded = within(math.inf, math.inf)
-    workable = [within(task.wave, task.current) for task in tasks]
+    on_shift = (shift_flags(hours) if hours else b"\1" * 1440) * (len(recorded) // 1440)
+    workable = [both(within(task.wave, task.current), on_shift) for task in tasks]
 
     replays = []
     for day in range(len(recorded) // 1440):
@@ -233,7 +248,8 @@ def check(years, wave_interval, current_interval, season="01-01..12-31", buoy=se
             outcome, working, waits = model(tasks, day * 1440, recorded, workable)
             duration = working + sum(waits)
             crossed = 0 in measured[day * 1440 : day * 1440 + duration]
-            replays.append(Replay(date, outcome, duration, working, waits, crossed))
+            outside = on_shift.count(0, day * 1440, day * 1440 + duration)
+            replays.append(Replay(date, outcome, duration, working, waits, crossed, outside))
 
     assert {replay.outcome for replay in replays} == {"finished", "missing_data", "end_of_record"}
     rows = list(csv.reader(pathlib.Path("out.csv").read_text().splitlines()))[1:]
@@ -242,7 +258,7 @@ def check(years, wave_interval, current_interval, season="01-01..12-31", buoy=se
         assert row == [str(cell) for cell in expected] + [""] * (len(tasks) - len(replay.waits)), (row, expected)
 
     lines = [re.sub("  +", "|", line.strip()) for line in report.splitlines() if line]
-    for line, expected in itertools.zip_longest(lines, model_report(tasks, replays, season, bridge)):
+    for line, expected in itertools.zip_longest(lines, model_report(tasks, replays, season, bridge, hours)):
         assert line == expected, (line, expected)
 
 
@@ -271,4 +287,6 @@ check(range(2015, 2025), wave_interval=60, current_interval=20, buoy=lossy_waves
 check(range(2020, 2025), wave_interval=60, current_interval=60, buoy=lossy_waves)  # This one warns.
 check(range(1995, 2025), wave_interval=180, current_interval=20, job="dived.csv")
 check(range(2020, 2025), wave_interval=60, current_interval=20, buoy=lossy_waves, bridge=60, job="dived.csv")
+check(range(1995, 2025), wave_interval=180, current_interval=20, hours="06:00..18:00")
+check(range(1967, 1973), wave_interval=60, current_interval=20, buoy=lossy_waves, bridge=120, job="dived.csv", hours="17:45..10:10")
 check_group_that_never_fits()
