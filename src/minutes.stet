@@ -250,7 +250,7 @@ proof fn count_over_gap(set: MinuteSet, start: Int, middle: Int, end: Int) {
   claim set.count_runs(start, end) == set.count_runs(start, middle)
 }
 
-proof fn count_over_run(set: MinuteSet, start: Int, middle: Int, end: Int) {
+pub proof fn count_over_run(set: MinuteSet, start: Int, middle: Int, end: Int) {
   require start <= middle <= end, set.has_all(middle, end)
   claim set.count(start, end) == set.count(start, middle) + end - middle
   claim if middle < end and (middle == start or not set.has(middle - 1)) {

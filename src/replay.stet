@@ -174,6 +174,20 @@ pub fn Plan.replay(self, start: Minute) -> Replay {
     }
   }
 
+  // A task that can pause is neither advanced nor set up outside the hours.
+  claim every i, turn in result.turns {
+    every minute in turn.ready..turn.end {
+      if @stages[i].is_set_up(turn.ready, minute) {
+        every busy in minute - @stages[i].task.setup..=minute { is_on_shift(@hours, busy) }
+      }
+    }
+  }
+
+  // No task is charged less waiting than the time that the team rested during its turn.
+  claim every turn in result.turns {
+    count_off_shift(@hours, turn.ready, turn.end) <= turn.waiting
+  }
+
   deadline = @recorded.first_absent(start)
   var turns = List<Turn>(), now = start, ending = Ending.finished
   var working: Size = 0, waiting: Size = 0, repeated_setup: Size = 0
@@ -194,9 +208,14 @@ pub fn Plan.replay(self, start: Minute) -> Replay {
     }
 
     invariant waiting == turns.sum(turn => turn.waiting) and working + waiting == now - start
+    invariant count_off_shift(@hours, start, now) <= waiting
+    invariant every turn in turns {
+      count_off_shift(@hours, turn.ready, turn.end) <= turn.waiting
+    }
 
     turn = next.work(now, deadline)
     proof link_is_kept(self, done, turn, deadline)
+    proof rest_is_waiting(self, done, start, turn)
     turns.push(turn)
     now = turn.end
     working += turn.working
@@ -334,4 +353,21 @@ proof fn link_is_kept(plan: Plan, position: Int, turn: Turn, deadline: Int) {
   }
 
   prove has_right_starts(plan.stages, position, plan.recorded)
+}
+
+// A turn waits through all of its minutes that are outside the hours.
+proof fn rest_is_waiting(plan: Plan, position: Int, start: Int, turn: Turn) {
+  require 0 <= position < plan.stages.size and plan.stages[position].allows(turn)
+  require start <= turn.ready
+
+  spec rest = count_off_shift(plan.hours, turn.ready, turn.end)
+  claim rest <= turn.waiting
+  claim count_off_shift(plan.hours, start, turn.end)
+    == count_off_shift(plan.hours, start, turn.ready) + rest
+
+  if plan.hours is some(daily) {
+    stage.work_is_workable(plan.stages[position], turn)
+    shift.counts_are_apart(daily, plan.stages[position].workable, turn.ready, turn.end)
+    shift.counts_add_up(daily, start, turn.ready, turn.end)
+  }
 }

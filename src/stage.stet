@@ -179,14 +179,29 @@ proof fn spells_fit(stage: Stage, ready: Int, end: Int) {
   require ready <= end
 
   spec working = stage.count_set_up(ready, end) + stage.task.setup * stage.count_spells(ready, end)
-  claim working <= end - ready
+  claim working <= stage.workable.count(ready, end)
   claim every later in end..=end + stage.task.setup {
     if stage.is_set_up(ready, later) and not stage.is_set_up(ready, end - 1) {
-      working <= later - stage.task.setup - ready
+      working <= stage.workable.count(ready, later - stage.task.setup)
     }
   }
 
   decreases end - ready
 
   if end > ready { spells_fit(stage, ready, end - 1) }
+  if stage.is_set_up(ready, end - 1) {
+    minutes.count_over_run(stage.workable, ready, end - 1 - stage.task.setup, end)
+  }
+}
+
+// A turn works for no more minutes than were workable in it.
+pub proof fn work_is_workable(stage: Stage, turn: Turn) {
+  require stage.allows(turn)
+  claim turn.working <= stage.workable.count(turn.ready, turn.end)
+
+  if stage.task.can_pause {
+    spells_fit(stage, turn.ready, turn.end)
+  } else if turn.working > 0 {
+    minutes.count_over_run(stage.workable, turn.ready, turn.end - turn.working, turn.end)
+  }
 }
