@@ -197,6 +197,8 @@ pub fn Plan.replay(self, start: Minute) -> Replay {
     invariant start <= now <= deadline
       and now == if done == 0 { start } else { turns[done - 1].end }
     invariant working - repeated_setup == @stages[..done].sum(each => each.task.window())
+
+    // Each link so far was kept, and the next one still can be.
     invariant every i in 1..done {
       if @stages[i].task.link is some(link) {
         0 <= turns[i].end - @stages[i].task.window() - turns[i - 1].end <= link
@@ -209,9 +211,6 @@ pub fn Plan.replay(self, start: Minute) -> Replay {
 
     invariant waiting == turns.sum(turn => turn.waiting) and working + waiting == now - start
     invariant count_off_shift(@hours, start, now) <= waiting
-    invariant every turn in turns {
-      count_off_shift(@hours, turn.ready, turn.end) <= turn.waiting
-    }
 
     turn = next.work(now, deadline)
     proof link_is_kept(self, done, turn, deadline)
@@ -365,9 +364,5 @@ proof fn rest_is_waiting(plan: Plan, position: Int, start: Int, turn: Turn) {
   claim count_off_shift(plan.hours, start, turn.end)
     == count_off_shift(plan.hours, start, turn.ready) + rest
 
-  if plan.hours is some(daily) {
-    stage.work_is_workable(plan.stages[position], turn)
-    shift.counts_are_apart(daily, plan.stages[position].workable, turn.ready, turn.end)
-    shift.counts_add_up(daily, start, turn.ready, turn.end)
-  }
+  if plan.hours is some(daily) { stage.work_is_workable(plan.stages[position], turn) }
 }

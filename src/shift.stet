@@ -58,8 +58,8 @@ fn Hours.minutes_between(self, from: Minute, until: Minute) -> MinuteSet {
   // The first shift is the latest to have begun by `from`.
   var shifts = MinuteSet.new(), begins = from - (from - @start).floor_mod(minutes_per_day)
   while begins < until {
+    // A shift starts at `begins`, and what's found so far is all that comes before it.
     invariant (begins - @start).floor_mod(minutes_per_day) == 0
-    invariant every span in shifts.spans { span.end <= begins }
     invariant every minute: Int {
       shifts.has(minute) == (from <= minute < min(begins, until) and @has(minute))
     }
@@ -95,20 +95,4 @@ fn Hours.shift_time_until(self, minute: Minute) -> Int {
   elapsed = minute - @start
   elapsed.floor_div(minutes_per_day) * @length()
     + min(elapsed.floor_mod(minutes_per_day), @length())
-}
-
-pub proof fn counts_add_up(hours: Hours, start: Int, middle: Int, end: Int) {
-  require start <= middle <= end
-  claim hours.count_outside(start, end)
-    == hours.count_outside(start, middle) + hours.count_outside(middle, end)
-}
-
-// If a set keeps within the hours, none of its minutes is also counted as outside them.
-pub proof fn counts_are_apart(hours: Hours, set: MinuteSet, start: Int, end: Int) {
-  require start <= end,
-    every minute in start..end {
-      if set.has(minute) { hours.has(minute) }
-    }
-
-  claim set.count(start, end) + hours.count_outside(start, end) <= end - start
 }

@@ -199,9 +199,5 @@ pub proof fn work_is_workable(stage: Stage, turn: Turn) {
   require stage.allows(turn)
   claim turn.working <= stage.workable.count(turn.ready, turn.end)
 
-  if stage.task.can_pause {
-    spells_fit(stage, turn.ready, turn.end)
-  } else if turn.working > 0 {
-    minutes.count_over_run(stage.workable, turn.ready, turn.end - turn.working, turn.end)
-  }
+  if stage.task.can_pause { spells_fit(stage, turn.ready, turn.end) }
 }
