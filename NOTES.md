@@ -16,7 +16,7 @@ None.
 6. A server that fails or sends nonsense stops the run. It never turns into a report.
 7. No minute between two measured readings, adjoining or bridged, is taken as calmer than either of
    them.
-8. All that's proved of the replays holds with or without bridging, set-ups, links and working hours.
+8. All that's proved of the replays holds with or without bridging, set-ups, links and hours.
 9. A group of linked tasks is done whole or isn't started, and no link is ever broken.
 10. No minute advances a task without a full set-up earlier in the same unbroken spell.
 11. A job that uses neither `setup_minutes` nor `start_within_minutes` gives the same report and CSV

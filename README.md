@@ -35,6 +35,20 @@ to quote from its figures.
 `--season` is the whole year if it's left out, and may run over the new year, as in `11-01..02-29`.
 `--csv` saves a row for each starting date, with its outcome and its working and waiting minutes.
 
+`--hours 06:00..18:00` quotes for one shift a day. Without it, work goes on round the clock. The
+times are in UTC, from 00:00 to 23:59, and have to differ. The first is included and the second
+isn't. `20:00..04:00` is one unbroken shift, and `12:00..00:00` ends at midnight.
+- Nobody works or sets up outside the hours. A task that can pause carries on in the next shift,
+  beginning with its set-up.
+- A task that can't pause has to fit in one shift, with its set-up, and a link's minutes run on
+  through the night. So some jobs can't finish. The linked tasks in demo/dived.csv take 755 minutes,
+  which is too long for a 12-hour shift.
+- A replay still starts at 00:00 UTC. Minutes outside the hours are waiting, and are charged to
+  tasks like any other wait. Missing data stops a replay in those minutes too.
+- A line under the durations gives the finished replays' mean wait outside the hours, whatever the
+  sea was doing. With these hours, the demo's typical duration above becomes 10d 08h 20m, and the
+  line is `Mean wait outside 06:00..18:00 UTC: 5d 11h 46m.`
+
 `--bridge-waves MINUTES`, from 0 to 360, bridges each gap in the waves that's no longer than that
 and has a measured reading on each side. The gap, and the reading before it, are taken at the higher
 of those two values, and then count as recorded. A longer gap stays missing in full. Nothing is
@@ -110,7 +124,7 @@ on for each year, so a folder of static files will do.
 
 Thirty years of currents at one a minute, from a local server, took about 3 s and 430 MB for either
 of the demo's jobs, and no more for a group that never fits. A job of 100 tasks, linked or not, took
-8 to 10 s and up to 500 MB.
+8 to 10 s and up to 500 MB. `--hours` made no noticeable difference to the time or the memory.
 
 ## What's proved
 The proofs begin once the options, the job file and each page's JSON have been read. They end with
@@ -129,17 +143,19 @@ the figures, before those are written as text.
 - From one measured reading to the next, adjoining or bridged, every minute is taken at the higher
   of their two values, so never as calmer than either. Any other measured minute keeps its own.
 - A minute is workable exactly when its waves and current, taken that way, are both within the
-  task's limits. Missing data is never workable.
+  task's limits, and it's within any `--hours`. Missing data is never workable.
 
-**The replays,** with or without bridging. A bridged minute counts as part of the record.
+**The replays,** with or without bridging and hours. A bridged minute counts as part of the record.
 - Each date from the season's first day to its last, in the chosen years, is replayed once, from its
   midnight. No other date is.
 - Each task is ready the minute that the one before it is done.
-- A task that can't pause is set up and done whole, in a window that's entirely within its limits,
-  or isn't started.
+- A task that can't pause is set up and done whole, in a window that's entirely workable, or isn't
+  started.
 - One that can pause advances in just those workable minutes that follow a whole set-up of workable
   minutes, all since it was ready, until it's done. Its working time is those minutes, and one
   set-up for each unbroken run of them. With no set-up, that's every workable minute and no other.
+- Nobody works or sets up in a minute outside the hours. A replay's wait outside the hours is
+  exactly the number of such minutes from its start to its end, and is part of its waiting.
 - A group is done whole or isn't started, and no link is ever broken.
 - If any timetable fits a group that a replay reaches, the group is done, and none of its tasks
   starts later than in that timetable. So a task that can't pause and has no links takes its first
@@ -153,7 +169,7 @@ the figures, before those are written as text.
 
 **The figures**
 - The report and the CSV are given just those replays, of the job that was read, through the records
-  that were fetched. If either fetch fails, neither is written.
+  that were fetched, in the hours that were asked for. If either fetch fails, neither is written.
 - A percentile is the shortest duration that so many of the finished replays kept within.
   Unfinished replays don't count.
 - The worst replay is the longest that finished, and the earliest if several tie.
@@ -169,6 +185,7 @@ libraries, or running out of memory.
 - Reading the options, the servers' addresses, the job file and a page's JSON. That includes the
   messages for a bad set-up or link, and the warnings about ignored headings.
 - That a job with neither set-ups nor links gets the same report and CSV as before those were added.
+- That a run without `--hours` gets the same report and CSV as before that was added.
 - The HTTP calls: each page's address, the retries, the redirects, and the limits on time and size.
 - Which figure goes on which line of the report or in which column of the CSV, and how it's written.
   That includes what's divided for a mean or a share, and grouping the replays into seasons.
@@ -177,8 +194,8 @@ libraries, or running out of memory.
 - The exit codes, saving the CSV, and that `--csv` won't overwrite the job.
 
 The tests include failing servers, and compare each replay and each line of the report with a
-separate model, over 30 years, for both of the demo's jobs. The only servers that have been tried
-are the demo's, static files and fakes, over HTTP and HTTPS.
+separate model, over 30 years, for both of the demo's jobs, and for one of them in shifts. The only
+servers that have been tried are the demo's, static files and fakes, over HTTP and HTTPS.
 
 ## What's checked at run time
 The table of durations is only made if some replay finished. It checks that again, and would panic
