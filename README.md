@@ -127,17 +127,18 @@ of the demo's jobs, and no more for a group that never fits. A job of 100 tasks,
 8 to 10 s and up to 500 MB. `--hours` made no noticeable difference to the time or the memory.
 
 ## What's proved
-The proofs begin once the options, the job file and each page's JSON have been read. They end with
-the figures, before those are written as text.
+The proofs begin once the options, the job file and each page's JSON have been read. They cover the
+records, each replay, and the figures that are listed here. The report's other figures, such as its
+means and counts, are only tested, and so is writing any of them out.
 
 **The records**
-- A record has one page for each year. Its fetch succeeds exactly when every page is read and has
-  the right unit, and its readings each have a null or a value that's not too high, and are on whole
-  minutes, in order and in its year.
-- No minute of a record has waves over 30 m or a current over 15 m/s.
-- A record has a reading at just the times that its pages give. Each covers just its interval, or the
-  time until the next one. A null, and any minute that no reading covers, is missing data unless
-  it's bridged.
+- A record is made from one page for each year. It's accepted exactly when every page arrives and
+  makes sense: the unit is right, the times are on whole minutes, in order and in that year, and each
+  reading has a null or a value that's not too high.
+- No minute of a record has a value that's too high. That this means over 30 m or 15 m/s, and that
+  the right units are `m` and `m/s`, is only tested.
+- No reading is added or lost. Each covers its interval, or the time until the next one if that comes
+  sooner. A null, and any minute that no reading covers, is missing data unless it's bridged.
 - A gap in the waves is bridged exactly when it's no longer than `--bridge-waves` and has a measured
   minute on each side. No part of a longer gap is bridged, and no gap in the currents is.
 - From one measured reading to the next, adjoining or bridged, every minute is taken at the higher
@@ -148,34 +149,35 @@ the figures, before those are written as text.
 **The replays,** with or without bridging and hours. A bridged minute counts as part of the record.
 - Each date from the season's first day to its last, in the chosen years, is replayed once, from its
   midnight. No other date is.
-- Each task is ready the minute that the one before it is done.
+- Tasks are done in order. Each task's turn begins the minute that the one before it is done.
 - A task that can't pause is set up and done whole, in a window that's entirely workable, or isn't
   started.
-- One that can pause advances in just those workable minutes that follow a whole set-up of workable
-  minutes, all since it was ready, until it's done. Its working time is those minutes, and one
-  set-up for each unbroken run of them. With no set-up, that's every workable minute and no other.
+- A task that can pause uses each unbroken stretch of workable minutes in its turn that's longer than
+  its set-up. In each it sets up once, and then advances until the stretch ends or it's done. Every
+  other minute is waiting.
 - Nobody works or sets up in a minute outside the hours. A replay's wait outside the hours is
   exactly the number of such minutes from its start to its end, and is part of its waiting.
 - A group is done whole or isn't started, and no link is ever broken.
-- If any timetable fits a group that a replay reaches, the group is done, and none of its tasks
-  starts later than in that timetable. So a task that can't pause and has no links takes its first
-  window.
-- A finished replay's working time, less what it counts as setting up again, is the tasks' minutes
-  and one set-up each.
+- If there's any way to do a group when its turn comes, it's done, and each of its tasks starts as
+  early as it could. So a task that can't pause and has no links takes its first window.
+- A finished replay's working time is the tasks' minutes, one set-up for each task, and its time lost
+  to setting up again.
 - Working and waiting minutes add up exactly to each replay's duration, finished or not.
-- A replay never crosses a minute that either record lacks, and nothing else leaves it unfinished.
-  It's put down to the end of the record only if no later minute is in both records.
+- A replay stops at the first minute that either record lacks, and nothing else leaves it unfinished.
+  That counts as missing data if some later minute is in both records, and otherwise as the end of
+  the record.
 - A replay is marked as crossing a bridged gap exactly when it worked or waited in a minute of one.
 
 **The figures**
-- The report and the CSV are given just those replays, of the job that was read, through the records
-  that were fetched, in the hours that were asked for. If either fetch fails, neither is written.
-- A percentile is the shortest duration that so many of the finished replays kept within.
-  Unfinished replays don't count.
+- The report and the CSV are given those replays and no others: of the job that was read, through
+  the records that were fetched, with the hours and bridging that were asked for. If either record
+  can't be fetched, nothing is reported or saved.
+- A percentile such as P90 is the shortest duration that at least that percentage of the finished
+  replays kept within. Unfinished replays don't count, so nothing proves that the figures hold for
+  the dates that were cut off.
 - The worst replay is the longest that finished, and the earliest if several tie.
-- The ranking has each group, and each task that's in none, once, with all of its waiting in the
-  finished replays, longest first. Ties keep the job's order, and the waits add up to those
-  replays' waiting.
+- The ranking lists each group or unlinked task once, by its total wait in the finished replays,
+  longest first. Ties keep the job's order, and the totals add up to all of those replays' waiting.
 - Vessel days are rounded up, and the division for a mean or a share is to the nearest whole number.
 
 No sum, division or index in src/ can overflow or fail, for any input. That doesn't cover Stet's
