@@ -370,6 +370,45 @@ test "--bridge-waves takes only a whole number from 0 to 360, and no server is c
   })
 }
 
+// ## The warning at the top
+
+const all_june = "--years 2021..2021 --season 06-01..06-30"
+
+// Each entry is a number of days, and their hourly value.
+fn run_in_waves(days: [(Size, Str)], options: Str = "") -> CommandResult {
+  serve_calm_june()
+  serve("waves", days.map(((count, value)) => "{value} ".repeat(count * 24)).join(""))
+  run_weld(600, "{all_june} {options}", can_pause: "yes")
+}
+
+test "the top warns when a storm runs into the end of the record" {
+  with_servers(() => {
+    result = run_in_waves([(10, "1.0"), (10, "3.0"), (10, "null")])
+    expect result.exit_code == 0 and result.stdout.contains("Bad year (P90)           0d 10h 00m")
+    expect result.stdout.starts_with("""
+      Replayed the job from 30 starting dates, and 10 finished.
+      20 of the 30 replays didn't finish, so don't quote from these figures.
+
+
+      """)
+  })
+}
+
+test "the top warns when more than a tenth of the replays start in a gap" {
+  with_servers(() => {
+    three = run_in_waves([(3, "null"), (27, "1.0")])
+    expect three.exit_code == 0 and three.stdout.contains(", and 27 finished.\n\n")
+
+    warning = "4 of the 30 replays didn't finish, so don't quote from these figures."
+    four = run_in_waves([(4, "null"), (26, "1.0")])
+    expect four.exit_code == 0 and four.stdout.contains(", and 26 finished.\n{warning}\n\n")
+
+    bridged = run_in_waves([(4, "null"), (26, "1.0")], "--bridge-waves 60")
+    expect bridged.exit_code == 0
+    expect bridged.stdout.contains(", and 26 finished.\n{crossed} 0.\n{warning}\n\n")
+  })
+}
+
 test "the top of the report says when missing data cut off too many replays" {
   with_servers(() => {
     ten_dates = "--years 2021..2021 --season 06-01..06-10"
