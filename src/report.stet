@@ -25,17 +25,11 @@ pub fn summary(
   claim before waiting_outside(_, given) { are_the_finished(given, all) }
   claim before waiting(_, given) { are_the_finished(given, all) }
 
+  // Nothing comes before the top, which has any warning.
+  claim any top(given, _) returned lines { identical(given, all) and result.starts_with(lines) }
+
   finished = all.filter(trial => trial.is_finished())
-  dates = all.size.with_noun("starting date", "starting dates")
-  var top = "Replayed the job from {dates}, and {finished.size} finished.\n"
-  if is_bridging {
-    crossed = finished.count(trial => trial.replay.crossed_bridged_gap)
-    top.add("Finished replays that crossed a bridged gap: {crossed}.\n")
-  }
-
-  if not finished.is_empty() and warning(all) is some(line) { top.add(line) }
-
-  var sections: List<Text> = [top]
+  var sections: List<Text> = [top(all, is_bridging)]
   if not finished.is_empty() {
     var figures = durations(finished)
     if tasks.any(task => task.setup > 0) { figures.add(setting_up_again(finished)) }
@@ -50,6 +44,26 @@ pub fn summary(
 
 spec fn are_the_finished(given: [Trial], all: [Trial]) -> Bool {
   identical(given, all.filter(trial => trial.replay.ending is :finished))
+}
+
+fn top(all: [Trial], is_bridging: Bool) -> Text {
+  // Figures that leave out more than a tenth of the starting dates never come without the warning.
+  spec counted = all.count(trial => trial.replay.ending is :finished)
+  claim if 0 < counted and 10 * counted < 9 * all.size {
+    result.ends_with("so don't quote from these figures.\n")
+  }
+
+  finished = all.filter(trial => trial.is_finished())
+  dates = all.size.with_noun("starting date", "starting dates")
+  var text = "Replayed the job from {dates}, and {finished.size} finished.\n"
+  if is_bridging {
+    crossed = finished.count(trial => trial.replay.crossed_bridged_gap)
+    text.add("Finished replays that crossed a bridged gap: {crossed}.\n")
+  }
+
+  if not finished.is_empty() and warning(all) is some(line) { text.add(line) }
+
+  text
 }
 
 // A replay that starts in a gap is lost whatever its length, so it doesn't skew the figures.
