@@ -19,10 +19,13 @@ None.
 8. All that's proved of the replays holds with or without bridging, set-ups, links and hours.
 9. A group of linked tasks is done whole or isn't started, and no link is ever broken.
 10. No minute advances a task without a full set-up earlier in the same unbroken spell.
-11. A job that uses neither `setup_minutes` nor `start_within_minutes` gives the same report and CSV
-    as it did before there were such columns.
+11. A job that uses neither `setup_minutes` nor `start_within_minutes`, if it's accepted, gives the
+    same figures and CSV as it did before there were such columns.
 12. Nobody works or sets up in a minute outside `--hours`.
-13. Without `--hours`, the report and the CSV are the same as before there was such an option.
+13. Without `--hours`, a job that's accepted gives the same figures and CSV as it did before there
+    was such an option.
+14. Figures that leave out more than a tenth of the starting dates never come without the warning at
+    the top.
 
 ## Other rules
 - A replay starts at 00:00 UTC, even if that's outside `--hours` or partway through a shift.
@@ -54,7 +57,6 @@ None.
 - If replays tie for worst, the report names the earliest date.
 - A replay hasn't crossed a bridged gap if it was only in the reading before that gap. It has if it
   was in the gap only outside the hours.
-- The warning at the top is left out if no replay finished. It changes no figure and no exit code.
 - The end of the report warns if any unfinished replay had already lasted as long as the bad year.
 - A link that isn't allowed is reported on the line that has its number.
 - A heading has to match exactly, apart from spaces and tabs around it. The warnings about ignored

@@ -28,9 +28,13 @@ The report begins like this, and goes on to each season and the replays that did
 
 Half of the finished replays kept within P50, and nine in ten within P90. Vessel days are rounded
 up. A replay that runs into missing data or the end of the record is in none of these figures. Long
-replays are the likeliest to be cut off, so if many are, the figures are too hopeful. If missing data
-cut off more than one in ten of those that lasted at least a minute, the top of the report says not
-to quote from its figures.
+replays are the likeliest to be cut off, so if many are, the figures are too hopeful.
+
+If more than a tenth of all the replays didn't finish, for either reason and however soon they
+stopped, the top of the report has a line such as `40 of the 92 replays didn't finish, so don't quote
+from these figures.` It changes no figure or exit code, and is left out if none finished. The warning
+can't tell whether the lost dates were rougher than the rest, and fewer lost dates than that can
+still lower a quote.
 
 `--season` is the whole year if it's left out, and may run over the new year, as in `11-01..02-29`.
 `--csv` saves a row for each starting date, with its outcome and its working and waiting minutes.
@@ -175,6 +179,8 @@ means and counts, are only tested, and so is writing any of them out.
 - A percentile such as P90 is the shortest duration that at least that percentage of the finished
   replays kept within. Unfinished replays don't count, so nothing proves that the figures hold for
   the dates that were cut off.
+- If there are figures, and they leave out more than a tenth of the starting dates, the lines at the
+  top of the report end by saying not to quote from them.
 - The worst replay is the longest that finished, and the earliest if several tie.
 - The ranking lists each group or unlinked task once, by its total wait in the finished replays,
   longest first. Ties keep the job's order, and the totals add up to all of those replays' waiting.
@@ -186,13 +192,13 @@ libraries, or running out of memory.
 ## What's only tested
 - Reading the options, the servers' addresses, the job file and a page's JSON. That includes the
   messages for a bad set-up or link, and the warnings about ignored headings.
-- That a job with neither set-ups nor links gets the same report and CSV as before those were added.
-- That a run without `--hours` gets the same report and CSV as before that was added.
+- That a job with neither set-ups nor links gets the same figures and CSV as before those were added.
+- That a run without `--hours` gets the same figures and CSV as before that was added.
 - The HTTP calls: each page's address, the retries, the redirects, and the limits on time and size.
 - Which figure goes on which line of the report or in which column of the CSV, and how it's written.
   That includes what's divided for a mean or a share, and grouping the replays into seasons.
-- The report's counts of unfinished replays and of those that crossed a bridged gap, and both of its
-  warnings.
+- The report's counts of unfinished replays and of those that crossed a bridged gap, and the
+  warning at its end. Also the counts in the warning at the top, and that it's absent when it isn't due.
 - The exit codes, saving the CSV, and that `--csv` won't overwrite the job.
 
 The tests include failing servers, and compare each replay and each line of the report with a

@@ -79,6 +79,7 @@ fn with_servers(scene: fn()) {
 // so it ends at 13:30.
 const june_report = """
   Replayed the job from 6 starting dates, and 5 finished.
+  1 of the 6 replays didn't finish, so don't quote from these figures.
 
   Finished replays           Duration  Vessel days
   No waiting               0d 04h 30m            1
@@ -412,7 +413,7 @@ test "the top warns when more than a tenth of the replays start in a gap" {
 test "the top of the report says when missing data cut off too many replays" {
   with_servers(() => {
     ten_dates = "--years 2021..2021 --season 06-01..06-10"
-    warning = "Missing data cut off 1 of the 9 replays that got under way, so don't quote from these figures."
+    warning = "2 of the 10 replays didn't finish, so don't quote from these figures."
     serve_calm_june()
     serve("waves", "1.0 null " + "1.0 ".repeat(30 * 24 - 2))
     expect run_weld(120, ten_dates).stdout

@@ -61,19 +61,12 @@ fn top(all: [Trial], is_bridging: Bool) -> Text {
     text.add("Finished replays that crossed a bridged gap: {crossed}.\n")
   }
 
-  if not finished.is_empty() and warning(all) is some(line) { text.add(line) }
+  lost = all.size - finished.size
+  if not finished.is_empty() and 10 * lost > all.size {
+    text.add("{lost} of the {all.size} replays didn't finish, so don't quote from these figures.\n")
+  }
 
   text
-}
-
-// A replay that starts in a gap is lost whatever its length, so it doesn't skew the figures.
-fn warning(all: [Trial]) -> Text? {
-  under_way = all.filter(trial => trial.replay.duration() > 0)
-  cut_off = under_way.count(trial => trial.replay.ending is :missing_data)
-  if 10 * cut_off <= under_way.size { return none }
-
-  "Missing data cut off {cut_off} of the {under_way.size} replays that got under way, "
-    + "so don't quote from these figures.\n"
 }
 
 fn durations(finished: [Trial]) -> Text {

@@ -16,6 +16,7 @@ test "the whole report" {
   (tasks, all) = six_days()
   expect summary(tasks, calendar.all_year, all) == """
     Replayed the job from 6 starting dates, and 4 finished.
+    2 of the 6 replays didn't finish, so don't quote from these figures.
 
     Finished replays           Duration  Vessel days
     No waiting               0d 03h 00m            1
@@ -77,25 +78,26 @@ fn calm(days: Size) -> List<Level?> { List<Level?>.filled(days, 0.5) }
 // One replay waits for a day and is cut off, and the next never gets under way.
 const lost_storm: List<Level?> = [2.0, none]
 
-fn cut_off_line(cut_off: Int, under_way: Int) -> Text {
-  "Missing data cut off {cut_off} of the {under_way} replays that got under way, "
-    + "so don't quote from these figures."
+fn warning_line(lost: Int, all: Int) -> Text {
+  "{lost} of the {all} replays didn't finish, so don't quote from these figures."
 }
 
-test "the top warns when missing data cuts off more than one in ten of those under way" {
-  expect second_line(lost_storm + calm(8)) == cut_off_line(1, 9)
-  expect second_line(lost_storm + calm(9)) == ""
-  expect second_line(List<Level?>.filled(9, none) + calm(1)) == ""
+test "the top warns when more than one in ten didn't finish, however soon they stopped" {
+  expect second_line(lost_storm + calm(17)) == warning_line(2, 19)
+  expect second_line(lost_storm + calm(18)) == ""
+  expect second_line(List<Level?>.filled(9, none) + calm(1)) == warning_line(9, 10)
 }
 
-test "a replay that reaches the end of the record got under way, but wasn't cut off" {
-  expect second_line(lost_storm + calm(1) + [none, 2.0, none]) == cut_off_line(1, 3)
-  expect second_line(calm(1) + [none, 2.0, 2.0]) == ""
+test "a replay that reaches the end of the record counts toward the warning" {
+  expect second_line(lost_storm + calm(1) + [none, 2.0, none]) == warning_line(5, 6)
+  expect second_line(calm(1) + [none, 2.0, 2.0]) == warning_line(3, 4)
+  expect second_line(calm(8) + [none]) == warning_line(1, 9)
+  expect second_line(calm(9) + [none]) == ""
 }
 
 test "the warning at the top has no commas, and the one at the end is kept" {
   text = weld_report(List<Level?>.filled(1000, 2.0) + [none, 0.5])
-  expect text.lines()[1] == cut_off_line(1000, 1001)
+  expect text.lines()[1] == warning_line(1001, 1002)
   expect text.ends_with("  1000 had already overrun the bad year, so it may be too low.\n")
 }
 

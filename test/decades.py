@@ -175,10 +175,8 @@ def model_report(tasks, replays, season, bridge, hours):
     yield f"Replayed the job from {len(replays):,} starting dates, and {len(finished)} finished."
     if bridge:
         yield f"Finished replays that crossed a bridged gap: {sum(replay.crossed for replay in finished)}."
-    under_way = [replay.outcome for replay in replays if replay.duration >= 1]
-    cut_off = under_way.count("missing_data")
-    if fractions.Fraction(cut_off, len(under_way)) > fractions.Fraction(1, 10):
-        yield f"Missing data cut off {cut_off} of the {len(under_way)} replays that got under way, so don't quote from these figures."
+    if fractions.Fraction(len(stopped), len(replays)) > fractions.Fraction(1, 10):
+        yield f"{len(stopped)} of the {len(replays)} replays didn't finish, so don't quote from these figures."
 
     worst = percentile(finished, 100)
     no_waiting = sum(task.setup + task.minutes for task in tasks)
