@@ -109,6 +109,14 @@ test "it reports on a season" {
   })
 }
 
+test "a season that was written day first is spelled out as it was read" {
+  with_servers(() => {
+    result = run_command("job.csv --years 2020..2021 --season 01-11..01-03")
+    expect result.exit_code == 0
+    expect result.stdout.starts_with("The season is 11 January to 3 January.\nReplayed the job ")
+  })
+}
+
 test "--csv saves a row for each starting date" {
   with_servers(() => {
     expect run_command("{june} --csv out.csv") == CommandResult { stdout: june_report }
