@@ -38,6 +38,25 @@ test "the whole report" {
     """
 }
 
+const months =
+  "January February March April May June July August September October November December"
+
+type DayOfYear = Int where 0 <= it < 366
+
+// Returns a day of a leap year, as it's written in `--season` and in words.
+fn written(day: DayOfYear) -> (Text, Text) {
+  date = Date { year: 2020, month: 1, day: 1 }.plus_days(day) else panic("2020 has that day")
+  ("{date}".replace("2020-", ""), "{date.day} {months.words().list()[date.month - 1]}")
+}
+
+test "every report begins with the days that were asked for" (first: DayOfYear, last: DayOfYear) {
+  (tasks, all) = six_days()
+  (from, until) = (written(first), written(last))
+  season = Season.read("{from.0}..{until.0}") else panic("bad season")
+  text = summary(tasks, season, all[each(0, 5)..], is_bridging: each(false, true))
+  expect text.lines()[0] == "The season is {from.1} to {until.1}."
+}
+
 test "if nothing finishes, there are no durations, and the task at fault is named" {
   expect weld_report([2.0, 2.0]) == """
     Replayed the job from 2 starting dates, and 0 finished.
