@@ -14,6 +14,7 @@ The demo's servers make their records up, and stop after ten minutes.
 
 The report begins like this, and goes on to each season and the replays that didn't finish.
 
+    The season is 1 April to 30 September.
     Replayed the job from 915 starting dates, and 899 finished.
 
     Finished replays            Duration  Vessel days
@@ -37,6 +38,9 @@ can't tell whether the lost dates were rougher than the rest, and fewer lost dat
 still lower a quote.
 
 `--season` is the whole year if it's left out, and may run over the new year, as in `11-01..02-29`.
+The month comes first. Every report begins with the season's days as they were asked for, even 29
+February, so check that line: `01-11..01-03` is 11 January to 3 January.
+
 `--csv` saves a row for each starting date, with its outcome and its working and waiting minutes.
 
 `--hours 06:00..18:00` quotes for one shift a day. Without it, work goes on round the clock. The
@@ -57,7 +61,7 @@ isn't. `20:00..04:00` is one unbroken shift, and `12:00..00:00` ends at midnight
 and has a measured reading on each side. The gap, and the reading before it, are taken at the higher
 of those two values, and then count as recorded. A longer gap stays missing in full. Nothing is
 bridged if the option is left out. Currents are never bridged, since a whole tide can run between
-two slack readings. With MINUTES above 0, the report's second line counts the finished replays that
+two slack readings. With MINUTES above 0, the report's third line counts the finished replays that
 worked or waited in a bridged gap.
 
 | Exit code | Meaning |

@@ -45,6 +45,8 @@ pub Season is Shown, FromText {
 
 fn MonthDay.text(self) -> Text { "{@month.zero_pad(2)}-{@day.zero_pad(2)}" }
 
+pub fn MonthDay.in_words(self) -> Text { "{@day} {time.month_names[@month - 1]}" }
+
 fn MonthDay.read(text: Str) -> MonthDay? {
   date = try Date.parse("{leap_year}-{text}")
   MonthDay { month: date.month, day: date.day }

@@ -78,6 +78,7 @@ fn with_servers(scene: fn()) {
 // Cleaning takes two slack tides and ends at 07:00. The weld doesn't fit in the hour that's left,
 // so it ends at 13:30.
 const june_report = """
+  The season is 1 June to 3 June.
   Replayed the job from 6 starting dates, and 5 finished.
   1 of the 6 replays didn't finish, so don't quote from these figures.
 
@@ -145,7 +146,10 @@ test "a job that never finishes exits with 1" {
   with_servers(() => {
     result = run_command("endless.csv --years 2020..2021")
     expect result.exit_code == 1 and result.stderr == "days-lost: no replay finished\n"
-    expect result.stdout.starts_with("Replayed the job from 731 starting dates, and 0 finished.")
+    expect result.stdout.starts_with("""
+      The season is 1 January to 31 December.
+      Replayed the job from 731 starting dates, and 0 finished.
+      """)
   })
 }
 
@@ -314,7 +318,7 @@ test "the first reading of a year raises the last of the year before, unless it'
 
 const crossed = "Finished replays that crossed a bridged gap:"
 
-fn second_line(result: CommandResult) -> Text { result.stdout.lines()[1] }
+fn third_line(result: CommandResult) -> Text { result.stdout.lines()[2] }
 
 test "a gap in the waves stops a replay, unless it's short enough to bridge" {
   with_servers(() => {
@@ -326,12 +330,12 @@ test "a gap in the waves stops a replay, unless it's short enough to bridge" {
     }
 
     bridged = run_weld(300, "{one_date} --bridge-waves 120")
-    expect bridged.exit_code == 0 and second_line(bridged) == "{crossed} 1."
+    expect bridged.exit_code == 0 and third_line(bridged) == "{crossed} 1."
     expect first_replay() == "2021-06-01,finished,300,300,0"
 
     serve("waves", "1.0 1.2 null - 1.6 1.0 1.0")
     waited = run_weld(120, "{one_date} --bridge-waves 120", can_pause: "yes")
-    expect waited.exit_code == 0 and second_line(waited) == "{crossed} 1."
+    expect waited.exit_code == 0 and third_line(waited) == "{crossed} 1."
     expect first_replay() == "2021-06-01,finished,360,120,240"
   })
 }
@@ -345,7 +349,7 @@ test "the line on bridging is there whenever it's asked for, and counts only fin
     serve("waves", "1.0 null 1.0")
     result = run_weld(300, "{one_date} --bridge-waves 60")
     expect first_replay() == "2021-06-01,end_of_record,180,0,180"
-    expect result.exit_code == 1 and second_line(result) == "{crossed} 0."
+    expect result.exit_code == 1 and third_line(result) == "{crossed} 0."
   })
 }
 
@@ -395,6 +399,7 @@ test "the top warns when a storm runs into the end of the record" {
     result = run_in_waves([(10, "1.0"), (10, "3.0"), (10, "null")])
     expect result.exit_code == 0 and result.stdout.contains("Bad year (P90)           0d 10h 00m")
     expect result.stdout.starts_with("""
+      The season is 1 June to 30 June.
       Replayed the job from 30 starting dates, and 10 finished.
       20 of the 30 replays didn't finish, so don't quote from these figures.
 
@@ -421,20 +426,20 @@ test "the top warns when more than a tenth of the replays start in a gap" {
 test "the top of the report says when missing data cut off too many replays" {
   with_servers(() => {
     ten_dates = "--years 2021..2021 --season 06-01..06-10"
+    replayed = "The season is 1 June to 10 June.\nReplayed the job from 10 starting dates"
     warning = "2 of the 10 replays didn't finish, so don't quote from these figures."
     serve_calm_june()
     serve("waves", "1.0 null " + "1.0 ".repeat(30 * 24 - 2))
-    expect run_weld(120, ten_dates).stdout
-      .starts_with("Replayed the job from 10 starting dates, and 9 finished.\n\n")
+    expect run_weld(120, ten_dates).stdout.starts_with("{replayed}, and 9 finished.\n\n")
 
     serve("waves", "1.0 null " + "1.0 ".repeat(22) + "null " + "1.0 ".repeat(29 * 24 - 1))
     result = run_weld(120, ten_dates)
-    first = "Replayed the job from 10 starting dates, and 8 finished."
+    first = "{replayed}, and 8 finished."
     expect result.exit_code == 0 and result.stdout.starts_with("{first}\n{warning}\n\n")
     expect run_weld(120, "{ten_dates} --bridge-waves 59").stdout
       .starts_with("{first}\n{crossed} 0.\n{warning}\n\n")
     expect run_weld(120, "{ten_dates} --bridge-waves 60").stdout
-      .starts_with("Replayed the job from 10 starting dates, and 10 finished.\n{crossed} 2.\n\n")
+      .starts_with("{replayed}, and 10 finished.\n{crossed} 2.\n\n")
   })
 }
 
@@ -580,7 +585,7 @@ test "a link may be kept across a bridged gap" {
   with_servers(() => {
     serve_swell_with_a_null("waves")
     result = grind_and_weld("180", options: "--bridge-waves 60")
-    expect result.exit_code == 0 and second_line(result) == "{crossed} 1."
+    expect result.exit_code == 0 and third_line(result) == "{crossed} 1."
     expect first_row() == "2021-06-01,finished,360,180,180,0,180"
   })
 }

@@ -26,10 +26,10 @@ pub fn summary(
   claim before waiting(_, given) { are_the_finished(given, all) }
 
   // Nothing comes before the top, which has any warning.
-  claim any top(given, _) returned lines { identical(given, all) and result.starts_with(lines) }
+  claim any top(_, given, _) returned lines { identical(given, all) and result.starts_with(lines) }
 
   finished = all.filter(trial => trial.is_finished())
-  var sections: List<Text> = [top(all, is_bridging)]
+  var sections: List<Text> = [top(season, all, is_bridging)]
   if not finished.is_empty() {
     var figures = durations(finished)
     if tasks.any(task => task.setup > 0) { figures.add(setting_up_again(finished)) }
@@ -46,7 +46,7 @@ spec fn are_the_finished(given: [Trial], all: [Trial]) -> Bool {
   identical(given, all.filter(trial => trial.replay.ending is :finished))
 }
 
-fn top(all: [Trial], is_bridging: Bool) -> Text {
+fn top(season: Season, all: [Trial], is_bridging: Bool) -> Text {
   // Figures that leave out more than a tenth of the starting dates never come without the warning.
   spec counted = all.count(trial => trial.replay.ending is :finished)
   claim if 0 < counted and 10 * counted < 9 * all.size {
@@ -55,7 +55,8 @@ fn top(all: [Trial], is_bridging: Bool) -> Text {
 
   finished = all.filter(trial => trial.is_finished())
   dates = all.size.with_noun("starting date", "starting dates")
-  var text = "Replayed the job from {dates}, and {finished.size} finished.\n"
+  var text = "The season is {season.first.in_words()} to {season.last.in_words()}.\n"
+  text.add("Replayed the job from {dates}, and {finished.size} finished.\n")
   if is_bridging {
     crossed = finished.count(trial => trial.replay.crossed_bridged_gap)
     text.add("Finished replays that crossed a bridged gap: {crossed}.\n")

@@ -15,6 +15,7 @@ fn weld_report(waves: [Level?], name: Str = "Weld", minutes: job.Length = 60) ->
 test "the whole report" {
   (tasks, all) = six_days()
   expect summary(tasks, calendar.all_year, all) == """
+    The season is 1 January to 31 December.
     Replayed the job from 6 starting dates, and 4 finished.
     2 of the 6 replays didn't finish, so don't quote from these figures.
 
@@ -57,8 +58,15 @@ test "every report begins with the days that were asked for" (first: DayOfYear, 
   expect text.lines()[0] == "The season is {from.1} to {until.1}."
 }
 
+test "a leap day is given as it was asked for, even in years that have none" {
+  (tasks, all) = six_days()
+  expect summary(tasks, Season.read("11-01..02-29") else panic("bad season"), all)
+    .starts_with("The season is 1 November to 29 February.\n")
+}
+
 test "if nothing finishes, there are no durations, and the task at fault is named" {
   expect weld_report([2.0, 2.0]) == """
+    The season is 1 January to 31 December.
     Replayed the job from 2 starting dates, and 0 finished.
 
     Unfinished replays, which no duration includes
@@ -90,7 +98,7 @@ test "the warning goes by the bad year, and not by the typical or the worst repl
   expect text.ends_with("  2 had already overrun the bad year, so it may be too low.\n")
 }
 
-fn second_line(waves: [Level?]) -> Text { weld_report(waves).lines()[1] }
+fn third_line(waves: [Level?]) -> Text { weld_report(waves).lines()[2] }
 
 fn calm(days: Size) -> List<Level?> { List<Level?>.filled(days, 0.5) }
 
@@ -102,26 +110,26 @@ fn warning_line(lost: Int, all: Int) -> Text {
 }
 
 test "the top warns when more than one in ten didn't finish, however soon they stopped" {
-  expect second_line(lost_storm + calm(17)) == warning_line(2, 19)
-  expect second_line(lost_storm + calm(18)) == ""
-  expect second_line(List<Level?>.filled(9, none) + calm(1)) == warning_line(9, 10)
+  expect third_line(lost_storm + calm(17)) == warning_line(2, 19)
+  expect third_line(lost_storm + calm(18)) == ""
+  expect third_line(List<Level?>.filled(9, none) + calm(1)) == warning_line(9, 10)
 }
 
 test "a replay that reaches the end of the record counts toward the warning" {
-  expect second_line(lost_storm + calm(1) + [none, 2.0, none]) == warning_line(5, 6)
-  expect second_line(calm(1) + [none, 2.0, 2.0]) == warning_line(3, 4)
-  expect second_line(calm(8) + [none]) == warning_line(1, 9)
-  expect second_line(calm(9) + [none]) == ""
+  expect third_line(lost_storm + calm(1) + [none, 2.0, none]) == warning_line(5, 6)
+  expect third_line(calm(1) + [none, 2.0, 2.0]) == warning_line(3, 4)
+  expect third_line(calm(8) + [none]) == warning_line(1, 9)
+  expect third_line(calm(9) + [none]) == ""
 }
 
 test "the warning at the top has no commas, and the one at the end is kept" {
   text = weld_report(List<Level?>.filled(1000, 2.0) + [none, 0.5])
-  expect text.lines()[1] == warning_line(1001, 1002)
+  expect text.lines()[2] == warning_line(1001, 1002)
   expect text.ends_with("  1000 had already overrun the bad year, so it may be too low.\n")
 }
 
 test "if nothing finishes, there are no figures to warn about" {
-  expect second_line(lost_storm + [2.0]) == ""
+  expect third_line(lost_storm + [2.0]) == ""
 }
 
 test "if two replays tie for worst, the earlier date is named" {

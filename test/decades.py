@@ -172,6 +172,8 @@ def model_report(tasks, replays, season, bridge, hours):
     """Yields the report's lines, with a bar between a table's cells."""
     finished = [replay for replay in replays if replay.outcome == "finished"]
     stopped = [replay for replay in replays if replay.outcome != "finished"]
+    first, last = (datetime.date.fromisoformat(f"2000-{day}") for day in season.split(".."))
+    yield f"The season is {first.day} {first:%B} to {last.day} {last:%B}."
     yield f"Replayed the job from {len(replays):,} starting dates, and {len(finished)} finished."
     if bridge:
         yield f"Finished replays that crossed a bridged gap: {sum(replay.crossed for replay in finished)}."

@@ -81,7 +81,7 @@ def run(waves, stdout=subprocess.PIPE, csv_fd=None, server=plain_server):
 
 
 plain = run(sized(page("m")))
-assert plain.returncode == 0 and plain.stdout.startswith("Replayed the job from 1 starting date, and 1 finished."), plain
+assert plain.returncode == 0 and plain.stdout.startswith("The season is 1 June to 1 June.\nReplayed the job from 1 starting date, and 1 finished."), plain
 
 # A page may be compressed, or end when its connection does.
 largest = page("m").ljust(MAX_PAGE_BYTES)
