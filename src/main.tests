@@ -170,6 +170,23 @@ test "bad input exits with 2" {
   })
 }
 
+// Runs a job with no usable address, so that any other refusal has come before that's looked at.
+fn refusal(job_text: Str, options: Str = "") -> Text {
+  write_file("job.csv", job_text)
+  result = run_command("WAVES_URL=nonsense job.csv --years 2021..2021 {options} --csv out.csv")
+  expect result.exit_code == 2 and result.stdout == "" and read_file("out.csv") is none
+  result.stderr
+}
+
+test "a limit in centimetres is refused" {
+  with_servers(() => {
+    expect refusal("{header}Clean,600,2.0,0.5,yes\nSeal,180,150,0.5,no\n")
+      == "days-lost: job.csv: max_wave_m: must be at most 30 m, on line 3\n"
+    expect refusal("{header}Seal,180,1.5,50,no\n")
+      == "days-lost: job.csv: max_current_m_s: must be at most 15 m/s, on line 2\n"
+  })
+}
+
 test "an address that can't be called exits with 2, and isn't blamed on its server" {
   with_servers(() => {
     (name, peer) = each(("WAVES_URL", "waves"), ("CURRENTS_URL", "currents"))
