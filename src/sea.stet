@@ -5,8 +5,12 @@ import ./series { Level, MaxGap, Series }
 // Only the waves' gaps are bridged, since a whole tide can run between two slack readings.
 pub data Sea { waves: Series, currents: Series, max_wave_gap: MaxGap = 0 }
 
+// No server may send a higher reading than these, so a higher limit must be in the wrong unit.
+pub type WaveLimit = Level where it <= 30.0, "must be at most 30 m"
+pub type CurrentLimit = Level where it <= 15.0, "must be at most 15 m/s"
+
 // The worst conditions that work can go on in.
-pub data Limits { wave: Level, current: Level }
+pub data Limits { wave: WaveLimit, current: CurrentLimit }
 
 pub spec fn Sea.is_recorded(self, minute: Int) -> Bool {
   @waves.is_covered(@max_wave_gap, minute) and @currents.is_known(minute)
