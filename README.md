@@ -73,7 +73,9 @@ worked or waited in a bridged gap.
 | 4 | The output couldn't be written |
 
 ## The job
-A CSV file has a row for each task, in order. Limits are in metres and metres a second.
+A CSV file has a row for each task, in order. Limits are in metres and metres a second. A wave limit
+over 30, or a current limit over 15, is refused. That catches most limits in centimetres, but a limit
+of 15 or less in the wrong unit, such as feet or knots, isn't caught. Nor is a wave limit up to 30.
 
     task,minutes,max_wave_m,max_current_m_s,can_pause
     Clean and inspect the brace,600,2.0,0.5,yes

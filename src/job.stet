@@ -1,8 +1,7 @@
 // The job file: a CSV with a row for each task, in the order that they're done.
 import csv
 import error
-import ./sea { Limits }
-import ./series { Level }
+import ./sea { CurrentLimit, Limits, WaveLimit }
 
 pub type Length = Int where it >= 1  // in minutes
 
@@ -78,8 +77,8 @@ type Answer = yes | no
 data Row is csv.Csv {
   task: Name,
   minutes: Length,
-  max_wave_m: Level,
-  max_current_m_s: Level,
+  max_wave_m: WaveLimit,
+  max_current_m_s: CurrentLimit,
   can_pause: Answer,
   setup_minutes: UpToAWeek?,
   start_within_minutes: UpToAWeek?,

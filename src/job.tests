@@ -34,6 +34,14 @@ test "a mistake is reported with its line and column" {
   expect problem(header + " ,60,1.5,0.5,no") == "task: can't be blank, on line 2"
 }
 
+test "a limit may be up to 30 m or 15 m/s, and no more" {
+  expect parse(header + "Weld,60,30,15,no")[0].limits == Limits { wave: 30.0, current: 15.0 }
+  expect problem(header + "Weld,60,{each("30.000001", "1e3", "inf")},15,no")
+    == "max_wave_m: must be at most 30 m, on line 2"
+  expect problem(header + "Weld,60,30,{each("15.000001", "30", "inf")},no")
+    == "max_current_m_s: must be at most 15 m/s, on line 2"
+}
+
 test "a job needs tasks, and every column" {
   expect problem(header) == "the job has no tasks"
   expect problem("task,minutes,max_wave_m,can_pause\nWeld,60,1.5,no")
