@@ -187,6 +187,21 @@ test "a limit in centimetres is refused" {
   })
 }
 
+test "two ditto marks are refused, and don't drop a task" {
+  with_servers(() => {
+    rows = """
+      Clean,600,2.0,0.5,yes,two divers
+      Cut,360,2.0,0.5,yes,"
+      Weld,540,1.75,1.0,no,"
+      Test,240,2.0,0.5,yes,
+
+      """
+    expect refusal(header.replace("\n", ",notes\n") + rows)
+      == "days-lost: job.csv: a cell runs over more than one line, beginning on line 3 "
+        + "(a quotation mark may be the cause)\n"
+  })
+}
+
 test "an address that can't be called exits with 2, and isn't blamed on its server" {
   with_servers(() => {
     (name, peer) = each(("WAVES_URL", "waves"), ("CURRENTS_URL", "currents"))
