@@ -111,3 +111,46 @@ test "a set-up's heading is either used or named as ignored" {
   text = header.replace("\n", ",\"{heading}\"\n") + "Weld,60,1.5,0.5,no,30\n"
   expect ignored_headings(text).size == if parse(text)[0].setup == 30 { 0 } else { 1 }
 }
+
+// ## Quotation marks
+
+// Any of these may be typed as a note. One that's valid is a whole cell by itself.
+table Note | written: Str      | is_valid: Bool {
+  blank    | ""                | true
+  plain    | "two divers"      | true
+  quoted   | `"a 6"" pipe, 2"` | true
+  ditto    | `"`               | false
+  opening  | `"as ""above""`   | false
+  closing  | `a pipe of 6"`    | false
+}
+
+table Ending | written: Str {
+  lf         | "\n"
+  crlf       | "\r\n"
+  blank_line | "\n\n"
+  cr         | "\r"
+}
+
+data Line { note: Note, ending: Ending }
+
+// The first line has the headings, and each other has a task whose length is its position.
+fn job_with_notes(lines: [Line], notes_first: Bool) -> Text {
+  List
+    .filled_by(lines.size, i => {
+      cells: Text = if i == 0 { header.trim() } else { "Weld,{i},1.5,0.5,no" }
+      note = lines[i].note.written
+      (if notes_first { "{note},{cells}" } else { "{cells},{note}" }) + lines[i].ending.written
+    })
+    .join("")
+}
+
+test "each line's task is read, or the job is refused" (start: [Line; 2], more: List<Line>) {
+  plain = Line { note: :plain, ending: :lf }
+  lines = [each(start[0], plain), start[1]] + more
+  tasks = parse(job_with_notes(lines, notes_first: each(false, true))) catch _ {
+    expect lines.any(line => not line.note.is_valid or line.ending is :cr)
+    return
+  }
+
+  expect tasks.map(task => Int(task.minutes)) == List.filled_by(lines.size - 1, i => i + 1)
+}
