@@ -26,6 +26,7 @@ None.
     was such an option.
 14. Figures that leave out more than a tenth of the starting dates never come without the warning at
     the top.
+15. No line of the job that holds a task is ever swallowed by another.
 
 ## Other rules
 - A replay starts at 00:00 UTC, even if that's outside `--hours` or partway through a shift.
@@ -59,6 +60,8 @@ None.
   was in the gap only outside the hours.
 - The end of the report warns if any unfinished replay had already lasted as long as the bad year.
 - A link that isn't allowed is reported on the line that has its number.
+- A lone CR in a quoted cell counts as a line break. A quotation mark that's left open on the file's
+  last line is reported as not closed.
 - A heading has to match exactly, apart from spaces and tabs around it. The warnings about ignored
   headings come once the job has been read, so a job that's refused gets only its error.
 - Each page is tried up to four times, for two minutes each, and may be up to 135 MB, which is 256

@@ -111,6 +111,10 @@ can't pause. Tasks that are joined by links form a group.
 Any other column is ignored. A misspelt heading would lower the quote, so each ignored heading that
 isn't blank is named in a warning on standard error.
 
+A cell may be quoted, but a job is refused if any cell or heading runs over more than one line, even
+in an ignored column. Otherwise two ditto marks (") would be read as one cell, and a task would be lost.
+The error names the line where the first such cell begins.
+
 ## The servers
 `WAVES_URL` and `CURRENTS_URL` each name one site's record. The command gets `URL/2020.json` and so
 on for each year, so a folder of static files will do.
@@ -197,7 +201,8 @@ libraries, or running out of memory.
 
 ## What's only tested
 - Reading the options, the servers' addresses, the job file and a page's JSON. That includes the
-  messages for a bad set-up or link, and the warnings about ignored headings.
+  highest limits, the messages for a bad set-up or link, the warnings about ignored headings, and
+  that no line with a task is swallowed by another.
 - That a job with neither set-ups nor links gets the same figures and CSV as before those were added.
 - That a run without `--hours` gets the same figures and CSV as before that was added.
 - The HTTP calls: each page's address, the retries, the redirects, and the limits on time and size.

@@ -71,6 +71,14 @@ NoTasks is Shown {
   fn text(self) -> LogLine { "the job has no tasks" }
 }
 
+pub data CellRunsOn { line: Int }
+
+CellRunsOn is Shown {
+  fn text(self) -> LogLine {
+    "a cell runs over more than one line, beginning on line {@line} (a quotation mark may be the cause)"
+  }
+}
+
 type Name = Text where not it.is_blank(), "can't be blank"
 type Answer = yes | no
 
@@ -90,6 +98,7 @@ const optional_columns: [Str] = ["setup_minutes", "start_within_minutes"]
 pub fn parse(text: Str) -> List<Task> {
   claim if succeeds { not result.is_empty() and has_valid_links(result) }
 
+  check_no_cell_runs_on(text)
   options = csv.RecordOptions { allow_missing: optional_columns, trim_cells: true }
   rows = csv.decode<Row>(text, ',', options)
   if rows.is_empty() { fail NoTasks {} }
@@ -116,6 +125,22 @@ pub fn parse(text: Str) -> List<Task> {
   tasks
 }
 
+// CSV lets a quoted cell have line breaks, so two ditto marks would take a task into a cell. Each
+// line is read alone, since the rest of the file may make no sense after a stray quotation mark.
+// Any other mistake is left for `csv.decode` to report.
+fn check_no_cell_runs_on(text: Str) {
+  lines = text.lines()
+  for i, line in lines {
+    _ = csv.rows(line, ',') catch e {
+      if e.kind is :unclosed_quote and i + 1 < lines.size { fail CellRunsOn { line: i + 1 } }
+      return
+    }
+
+    // A lone CR ends a line in some files, and this one must have been between quotation marks.
+    if line.has('\r') { fail CellRunsOn { line: i + 1 } }
+  }
+}
+
 // Returns the headings that `parse` has no use for, apart from blank ones. It trims them just as
 // `parse` does, since trimming more would hide one that `parse` didn't recognize.
 pub fn ignored_headings(text: Str) -> List<Text> {
@@ -134,8 +159,7 @@ fn link_problem(tasks: [Task], position: Size) -> error.Sentence? {
   none
 }
 
-// Returns the line on which a task begins. A row may take several lines, and an empty one isn't a
-// task.
+// Returns the line that a task is on. An empty row isn't a task.
 fn line_of(text: Str, position: Size) -> Size {
   var reader = csv.named_reader(text, ','), lines = List<Size>()
   while reader.next() {

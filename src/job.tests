@@ -88,9 +88,9 @@ test "a link has to join two tasks that can't pause" {
     == "start_within_minutes: must be blank for a task that can pause, on line 3"
 }
 
-test "a bad link's line counts empty rows, and line breaks in a name" {
-  before = "\u{feff}{with_link}\r\n,,,,,\n\"\",,,,,\n\"Seal\nit\",60,2.5,0.5,no,\n"
-  expect problem(before + "Cut,60,2.5,0.5,yes,0\n" + seal).ends_with(", on line 7")
+test "a bad link's line counts empty rows" {
+  before = "\u{feff}{with_link}\r\n,,,,,\n\"\",,,,,\n\"Seal it\",60,2.5,0.5,no,\n"
+  expect problem(before + "Cut,60,2.5,0.5,yes,0\n" + seal).ends_with(", on line 6")
 }
 
 test "links join tasks into groups" {
@@ -106,7 +106,7 @@ test "the ignored headings are those that aren't blank and name no column" {
 }
 
 test "a set-up's heading is either used or named as ignored" {
-  pad = each("", " ", "\t", "\n", "\r", "\u{c}", "\u{a0}", "\u{feff}")
+  pad = each("", " ", "\t", "\u{c}", "\u{a0}", "\u{feff}")
   heading = each("{pad}setup_minutes", "setup_minutes{pad}", "Setup_minutes{pad}")
   text = header.replace("\n", ",\"{heading}\"\n") + "Weld,60,1.5,0.5,no,30\n"
   expect ignored_headings(text).size == if parse(text)[0].setup == 30 { 0 } else { 1 }
@@ -153,4 +153,33 @@ test "each line's task is read, or the job is refused" (start: [Line; 2], more: 
   }
 
   expect tasks.map(task => Int(task.minutes)) == List.filled_by(lines.size - 1, i => i + 1)
+}
+
+const with_notes = header.replace("\n", ",notes\n")
+
+fn runs_on(line: Int) -> Text { "{CellRunsOn { line }}" }
+
+test "a name or a heading that runs over more than one line is refused" {
+  split = each("\n", "\r\n", "\r")
+  expect problem(header + "\"Seal{split}it\",60,2.5,0.5,no\n") == runs_on(2)
+
+  heading = each("{split}setup_minutes", "setup_minutes{split}", "Setup_minutes{split}")
+  expect problem(header.replace("\n", ",\"{heading}\"\n") + "Weld,60,1.5,0.5,no,30\n") == runs_on(1)
+}
+
+test "the first cell that runs on is named, whatever comes after it" (
+  later: List<Line>,
+  last: Line,
+) {
+  before = "\u{feff}{with_notes}\r\n,,,,,\n\"Clean, then inspect\",60,2.5,0.5,no,\n"
+  rows = (later + [last]).map(line => "Weld,60,1.5,0.5,no,{line.note.written}{line.ending.written}")
+  note = each(Note.ditto, Note.opening).written
+  expect problem("{before}Cut,60,2.5,0.5,no,{note}\n{rows.join("")}") == runs_on(5)
+}
+
+test "a stray quotation mark that takes in no other line is reported as what it is" {
+  expect problem(with_notes + "Cut,60,2.5,0.5,no,\"" + each("", "\n"))
+    == "a quote isn't closed, on line 2"
+  expect problem(with_notes + "Cut,60,2.5,0.5,no,6\" pipe\n" + seal)
+    .starts_with("an unquoted cell contains a quote, on line 2")
 }

@@ -730,7 +730,7 @@ test "each ignored heading gets a warning, and nothing else changes" {
 
 test "a heading can't control the terminal, or add a line" {
   with_servers(() => {
-    result = run_job("\"\u{1b}[2J\nx\"", "Weld,90,1.5,0.3,no,\n")
+    result = run_job("\"\u{1b}[2J{each("\n", "\u{b}", "\u{85}")}x\"", "Weld,90,1.5,0.3,no,\n")
     expect result.stderr.lines().size == 1 and not result.stderr.contains("\u{1b}")
   })
 }
