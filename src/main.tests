@@ -702,6 +702,35 @@ test "a task that can't pause and is longer than the shift never finishes" {
   })
 }
 
+fn too_long_for(hours: Str, label: Str) -> Text {
+  "days-lost: job.csv: even in a flat calm, --hours {hours} has no room for task {label}\n"
+}
+
+const with_link = header.replace("\n", ",start_within_minutes\n")
+const with_setup = header.replace("\n", ",setup_minutes\n")
+
+test "a group is refused if its link is too short for the night, and replayed if it isn't" {
+  with_servers(() => {
+    seal = "Seal,700,30,15,no,\n"
+    expect refusal("{with_link}{seal}Weld,60,1.5,0.5,no,719\n", "--hours 06:00..18:00")
+      == too_long_for("06:00..18:00", "1-2: Seal + Weld")
+
+    serve_calm_june()
+    result =
+      run_job("start_within_minutes", "{seal}Weld,60,1.5,0.5,no,720\n", "--hours 06:00..18:00")
+    expect result.exit_code == 0 and result.stdout.starts_with("The season is 1 June to 1 June.\n")
+    expect first_row() == "2021-06-01,finished,1860,760,1100,380,720"
+  })
+}
+
+test "the first task that can't fit in the hours is named" {
+  with_servers(() => {
+    rows = "Clean,900,1.5,0.5,yes,719\nCut,2,1.5,0.5,yes,720\nWeld,721,1.5,0.5,no,\n"
+    expect refusal(with_setup + rows, "--hours 06:00..18:00")
+      == too_long_for("06:00..18:00", "2: Cut")
+  })
+}
+
 test "--hours takes only two different times, and no server is called otherwise" {
   with_servers(() => {
     value = each("6..18", "06:00..06:00", "12:00..24:00", "06:00", "")
