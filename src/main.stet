@@ -14,6 +14,7 @@ import web { Site }
 import ./calendar { Season, Years }
 import ./export
 import ./feed { Quantity }
+import ./fit
 import ./job { Task }
 import ./replay { Plan }
 import ./report
@@ -151,6 +152,13 @@ fn run(options: Options) {
 
   claim before export.to_csv(all, count) {
     any read_job(_) returned listed { count == listed.size and are_as_asked(options, listed, all) }
+  }
+
+  // The servers are never asked, and so never blamed, for a job that no sea would let finish.
+  claim before fetch_sea(_, _) {
+    any read_job(_) returned listed {
+      if options.hours is some(daily) { fit.all_fit(listed, daily, listed.size) }
+    }
   }
 
   // Nothing else is printed or saved, and a run that succeeds has written what was asked for.
