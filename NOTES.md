@@ -27,13 +27,12 @@ None.
 14. Figures that leave out more than a tenth of the starting dates never come without the warning at
     the top.
 15. No line of the job that holds a task is ever swallowed by another.
+16. A job is refused for its hours only if no sea would let it finish, and always then.
 
 ## Other rules
 - A replay starts at 00:00 UTC, even if that's outside `--hours` or partway through a shift.
 - Pausing takes no time, and resuming takes only the task's set-up. That goes for the end of a shift
   too.
-- A job that can't fit in the hours isn't refused. Its replays wait until the record stops them, as
-  they do for a calm that never comes.
 - A set-up can't begin until the task before is done, however long the sea has been calm.
 - A level that equals a limit is within it.
 - A wait is charged to the task that's next or under way. That includes calm minutes that are too
@@ -63,7 +62,8 @@ None.
 - A lone CR in a quoted cell counts as a line break. A quotation mark that's left open on the file's
   last line is reported as not closed.
 - A heading has to match exactly, apart from spaces and tabs around it. The warnings about ignored
-  headings come once the job has been read, so a job that's refused gets only its error.
+  headings come once the job has been read and checked against `--hours`, so a job that's refused
+  gets only its error.
 - Each page is tried up to four times, for two minutes each, and may be up to 135 MB, which is 256
   bytes for each minute of a year. Redirects aren't followed. A page that's cut short is tried
   again, unless it came with neither a length nor chunks.

@@ -49,8 +49,11 @@ isn't. `20:00..04:00` is one unbroken shift, and `12:00..00:00` ends at midnight
 - Nobody works or sets up outside the hours. A task that can pause carries on in the next shift,
   beginning with its set-up.
 - A task that can't pause has to fit in one shift, with its set-up, and a link's minutes run on
-  through the night. So some jobs can't finish. The linked tasks in demo/dived.csv take 755 minutes,
-  which is too long for a 12-hour shift.
+  through the night.
+- A job is refused if it couldn't finish in the hours even in an endless flat calm, and the error
+  names the first task or group that can't fit. The linked tasks in demo/dived.csv take 755 minutes,
+  and their links can't last the night, so it's refused for a 12-hour shift. A group that fits by
+  running a link through the night is replayed.
 - A replay still starts at 00:00 UTC. Minutes outside the hours are waiting, and are charged to
   tasks like any other wait. Missing data stops a replay in those minutes too.
 - A line under the durations gives the finished replays' mean wait outside the hours, whatever the
@@ -68,7 +71,7 @@ worked or waited in a bridged gap.
 |-|-|
 | 0 | The report was printed |
 | 1 | It was printed, but no replay finished |
-| 2 | An option, an address or the job file is wrong |
+| 2 | An option, an address or the job file is wrong, or the job can't fit in the hours |
 | 3 | A server failed, or sent a page that makes no sense |
 | 4 | The output couldn't be written |
 

@@ -50,11 +50,13 @@ table Problem      | exit_code: u8 {
 
 data Failure { problem: Problem, message: LogLine }
 
-fn read_job(file: cli.File) -> List<Task> {
+fn read_job(file: cli.File, hours: Hours?) -> List<Task> {
   text = io.read_text(file.path()) catch e { fail Failure { problem: :bad_input, message: "{e}" } }
   (job_tasks, ignored) = (job.parse(text), job.ignored_headings(text)) catch e {
     fail Failure { problem: :bad_input, message: "{file}: {system.unquoted_line("{e}")}" }
   }
+
+  if hours is some(daily) { check_hours(file, job_tasks, daily) }
 
   // A misspelt heading would drop a set-up or a link, and so lower the quote.
   for heading in ignored {
@@ -62,6 +64,17 @@ fn read_job(file: cli.File) -> List<Task> {
   }
 
   job_tasks
+}
+
+fn check_hours(file: cli.File, job_tasks: [Task], hours: Hours) {
+  claim succeeds == fit.all_fit(job_tasks, hours, job_tasks.size)
+
+  group = fit.first_misfit(job_tasks, hours) else return
+  label = system.unquoted_line(report.group_label(job_tasks, group))
+  fail Failure {
+    problem: :bad_input,
+    message: "{file}: even in a flat calm, --hours {hours} has no room for task {label}",
+  }
 }
 
 fn check_destination(file: cli.File, job_file: cli.File) {
@@ -120,7 +133,7 @@ fn fetch_sea(years: Years, max_wave_gap: MaxGap) -> Sea {
 // fetched, in the hours and from each date that the options ask for.
 spec fn are_as_asked(options: Options, job_tasks: [Task], all: [Trial]) -> Bool {
   dates = calendar.starting_dates(options.years, options.season)
-  (any read_job(file) returned got {
+  (any read_job(file, _) returned got {
     identical(file, options.job_file) and identical(got, job_tasks)
   })
     and any fetch_sea(years, _) returned sea {
@@ -151,12 +164,14 @@ fn run(options: Options) {
   }
 
   claim before export.to_csv(all, count) {
-    any read_job(_) returned listed { count == listed.size and are_as_asked(options, listed, all) }
+    any read_job(_, _) returned listed {
+      count == listed.size and are_as_asked(options, listed, all)
+    }
   }
 
   // The servers are never asked, and so never blamed, for a job that no sea would let finish.
   claim before fetch_sea(_, _) {
-    any read_job(_) returned listed {
+    any read_job(_, _) returned listed {
       if options.hours is some(daily) { fit.all_fit(listed, daily, listed.size) }
     }
   }
@@ -176,7 +191,7 @@ fn run(options: Options) {
     io.write_stdout returned _ and (options.csv is none or save returned _)
   }
 
-  job_tasks = read_job(options.job_file)
+  job_tasks = read_job(options.job_file, options.hours)
   if options.csv is some(file) { check_destination(file, options.job_file) }
 
   dates = calendar.starting_dates(options.years, options.season)

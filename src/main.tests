@@ -693,10 +693,11 @@ test "the line on the hours is there even if no replay waited outside them" {
   })
 }
 
-test "a task that can't pause and is longer than the shift never finishes" {
+test "the line on the hours is left out if no replay finished" {
   with_servers(() => {
     serve_calm_june()
-    result = run_weld(721, "{one_date} --hours 06:00..18:00")
+    serve("waves", "2.0 ".repeat(30 * 24))
+    result = run_weld(720, "{one_date} --hours 06:00..18:00")
     expect result.exit_code == 1 and first_replay() == "2021-06-01,end_of_record,43200,0,43200"
     expect not result.stdout.contains("Mean wait outside")
   })
@@ -728,6 +729,14 @@ test "the first task that can't fit in the hours is named" {
     rows = "Clean,900,1.5,0.5,yes,719\nCut,2,1.5,0.5,yes,720\nWeld,721,1.5,0.5,no,\n"
     expect refusal(with_setup + rows, "--hours 06:00..18:00")
       == too_long_for("06:00..18:00", "2: Cut")
+  })
+}
+
+test "a task that can't pause and is longer than the shift is refused, with no other message" {
+  with_servers(() => {
+    text = header.replace("\n", ",notes\n") + "\"Weld \"\"A\"\" \u{1b}é\",721,1.5,0.5,no,\n"
+    expect refusal(text, "--hours 06:00..18:00")
+      == too_long_for("06:00..18:00", "1: Weld \"A\" \u{fffd}é")
   })
 }
 

@@ -177,7 +177,7 @@ fn unfinished(tasks: [Task], all: [Trial]) -> Text {
 }
 
 // Tasks are numbered, since two may have the same name.
-fn group_label(tasks: [Task], group: Group) -> Text {
+pub fn group_label(tasks: [Task], group: Group) -> Text {
   require group.end <= tasks.size
 
   members = tasks[group.first..group.end]

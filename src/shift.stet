@@ -1,7 +1,7 @@
 // The hours that the dive team works, which are the same every day.
 import ./minutes { Minute, MinuteSet, Span }
 
-const minutes_per_day = 24 * 60
+pub const minutes_per_day = 24 * 60
 
 pub type TimeOfDay = Int where 0 <= it < minutes_per_day  // in minutes after 00:00 UTC
 
@@ -41,6 +41,14 @@ pub spec fn Hours.has(self, minute: Int) -> Bool {
 }
 
 fn Hours.length(self) -> TimeOfDay { (@end - @start).floor_mod(minutes_per_day) }
+
+// Returns how long the shift goes on from this minute, which is 0 if it's outside the hours.
+pub fn Hours.time_left(self, start: Minute) -> TimeOfDay {
+  claim every minute in start..start + result { @has(minute) }
+  claim not @has(start + result)
+
+  max(@length() - (start - @start).floor_mod(minutes_per_day), 0)
+}
 
 // Returns those of the set's minutes that are within the hours.
 pub fn Hours.select(self, set: MinuteSet) -> MinuteSet {

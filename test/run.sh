@@ -39,3 +39,14 @@ Weld,120,1.5,0.5,no,10080,
 END
 expect 2 setup_mins "$PROGRAM" job.csv --years 2021..2021
 expect 2 'set both WAVES_URL and CURRENTS_URL' "$PROGRAM" job.csv --years 2021..2021
+
+# A job that can't fit in the hours is refused before them too, however large its group is.
+expect 2 'no room for task 4-6: Seal + Heat + Weld' \
+  "$PROGRAM" "$(dirname "$0")/../demo/dived.csv" --years 2021..2021 --hours 06:00..18:00
+
+echo task,minutes,max_wave_m,max_current_m_s,can_pause,start_within_minutes > job.csv
+echo Seal,720,1.5,0.5,no, >> job.csv
+yes Weld,720,1.5,0.5,no,720 | head -n 10000 >> job.csv
+expect 2 WAVES_URL "$PROGRAM" job.csv --years 2021..2021 --hours 06:00..18:00
+echo Test,1,1.5,0.5,no,719 >> job.csv
+expect 2 'Weld + Weld + Test' "$PROGRAM" job.csv --years 2021..2021 --hours 06:00..18:00
