@@ -185,6 +185,13 @@ means and counts, are only tested, and so is writing any of them out.
   the record.
 - A replay is marked as crossing a bridged gap exactly when it worked or waited in a minute of one.
 
+**The hours**
+- The check of `--hours` refuses a job only if no replay of it could finish, in any sea. If it accepts
+  a job, every replay finishes when the sea stays within the job's limits for long enough.
+- No server is called for a job that this check refuses.
+- It finds the first task or group that can't fit. Writing the error, and its exit code, are only
+  tested.
+
 **The figures**
 - The report and the CSV are given those replays and no others: of the job that was read, through
   the records that were fetched, with the hours and bridging that were asked for. If either record

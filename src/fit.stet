@@ -1,4 +1,6 @@
 // Whether a job could be done within the working hours at all, if the sea never held it up.
+part proofs/fit
+
 import ./job { Group, Task }
 import ./minutes { Minute, MinuteSet, Span }
 import ./shift { Hours, minutes_per_day }
