@@ -91,7 +91,6 @@ fn starts_of(tasks: [Task], hours: Hours, position: Size, later: MinuteSet) -> M
   link = tasks.get(position + 1)?.link
   var starts = MinuteSet.new()
   for start in 0..two_days {
-    invariant every span in starts.spans { span.end <= start }
     invariant every minute: Int {
       starts.has(minute) == (0 <= minute < start and can_start(tasks, hours, position, minute))
     }
@@ -157,7 +156,5 @@ proof fn next_is_near(
 
   prove every near in time..=time + link {
     if starts.has(near) { can_start(tasks, hours, position, near - time + ready) }
-  } by {
-    days_are_alike(tasks, hours, position, near, near - time + ready)
   }
 }

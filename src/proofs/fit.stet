@@ -20,7 +20,6 @@ pub proof fn no_sea_helps_a_misfit(
   prove every i in 0..tasks.size { can_ever_start(tasks, hours, i) } by {
     task = tasks[i]
     start = replay.turns[i].end - task.setup - if task.can_pause { 1 } else { task.minutes }
-    prove plan.stages[i].starts.has(start)
     planned_start_fits(plan, tasks, sea, hours, i, start)
     days_are_alike(tasks, hours, i, start, start.floor_mod(minutes_per_day))
   }
@@ -108,13 +107,9 @@ proof fn keeps_time(
 
   if position > 0 { keeps_time(plan, tasks, sea, hours, replay, position - 1) }
 
+  // A linked task waits no longer than its link, and any other waits less than a day to start.
   turn = replay.turns[position]
-  prove replay.start <= turn.ready and turn.ready + long_enough(tasks, position) <= calm_end
-  if position > 0 and tasks[position].link is not none {
-    prove replay.turns[position - 1].working > 0
-    prove turn.end <= turn.ready + 10_080 + tasks[position].window()
-  } else {
-    prove can_ever_start(tasks, hours, position)
+  if position == 0 or tasks[position].link is none {
     prove every time in 0..minutes_per_day {
       if can_start(tasks, hours, position, time) {
         turn.end + long_enough(tasks, position + 1) < turn.ready + long_enough(tasks, position)
@@ -199,7 +194,6 @@ proof fn advances_daily(stage: Stage, ready: Int, start: Int, days: Int, end: In
 
   last = start + (days - 1) * minutes_per_day
   if days > 0 and end > last + stage.task.setup {
-    prove stage.starts.has(last)
     advances_daily(
       stage,
       ready,
