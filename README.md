@@ -77,8 +77,9 @@ worked or waited in a bridged gap.
 
 ## The job
 A CSV file has a row for each task, in order. Limits are in metres and metres a second. A wave limit
-over 30, or a current limit over 15, is refused. That catches most limits in centimetres, but a limit
-of 15 or less in the wrong unit, such as feet or knots, isn't caught. Nor is a wave limit up to 30.
+over 30, or a current limit over 15, is refused. That catches most limits in centimetres. But a limit
+of 15 or less in the wrong unit, such as feet or knots, isn't caught, and nor is a wave limit of 30
+or less.
 
     task,minutes,max_wave_m,max_current_m_s,can_pause
     Clean and inspect the brace,600,2.0,0.5,yes
@@ -115,8 +116,8 @@ Any other column is ignored. A misspelt heading would lower the quote, so each i
 isn't blank is named in a warning on standard error.
 
 A cell may be quoted, but a job is refused if any cell or heading runs over more than one line, even
-in an ignored column. Otherwise two ditto marks (") would be read as one cell, and a task would be lost.
-The error names the line where the first such cell begins.
+in an ignored column. Otherwise two ditto marks (") would be read as one cell, and a task would be
+lost. The error names the line where the first such cell begins.
 
 ## The servers
 `WAVES_URL` and `CURRENTS_URL` each name one site's record. The command gets `URL/2020.json` and so
@@ -186,11 +187,11 @@ means and counts, are only tested, and so is writing any of them out.
 - A replay is marked as crossing a bridged gap exactly when it worked or waited in a minute of one.
 
 **The hours**
-- The check of `--hours` refuses a job only if no replay of it could finish, in any sea. If it accepts
-  a job, every replay finishes when the sea stays within the job's limits for long enough.
-- No server is called for a job that this check refuses.
-- It finds the first task or group that can't fit. Writing the error, and its exit code, are only
-  tested.
+- The check of `--hours` refuses a job only if no replay of it could finish, in any sea.
+- If it accepts a job, then a replay finishes whenever the sea stays within all of the job's limits
+  for long enough. A day for each minute of work, and a week and a set-up for each task, will do.
+- No record is fetched for a job that doesn't fit.
+- The check finds the first task or group that can't fit. Writing its error is only tested.
 
 **The figures**
 - The report and the CSV are given those replays and no others: of the job that was read, through
@@ -219,7 +220,8 @@ libraries, or running out of memory.
 - Which figure goes on which line of the report or in which column of the CSV, and how it's written.
   That includes what's divided for a mean or a share, and grouping the replays into seasons.
 - The report's counts of unfinished replays and of those that crossed a bridged gap, and the
-  warning at its end. Also the counts in the warning at the top, and that it's absent when it isn't due.
+  warning at its end. Also the counts in the warning at the top, and that it's left out when it
+  isn't due.
 - The exit codes, saving the CSV, and that `--csv` won't overwrite the job.
 
 The tests include failing servers, and compare each replay and each line of the report with a

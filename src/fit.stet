@@ -2,7 +2,7 @@
 part proofs/fit
 
 import ./job { Group, Task }
-import ./minutes { Minute, MinuteSet, Span }
+import ./minutes { MinuteSet, Span }
 import ./shift { Hours, minutes_per_day }
 
 // Says whether, in an endless flat calm, a spell of work on the task at `position` could begin at
