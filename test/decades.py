@@ -7,12 +7,15 @@ import datetime
 import fractions
 import itertools
 import math
+import multiprocessing
 import os
 import pathlib
 import random
 import re
 import subprocess
 import sys
+import tempfile
+from functools import partial
 
 DEMO = pathlib.Path(__file__).resolve().parent.parent / "demo"
 sys.path.insert(0, str(DEMO))
@@ -280,13 +283,26 @@ def check_group_that_never_fits():
     assert rows == [f"end_of_record,{wait},0,{wait},{wait},," for wait in range(10958 * 1440, 0, -1440)]
 
 
-check(range(1995, 2025), wave_interval=180, current_interval=20)
-check(range(2024, 2025), wave_interval=45, current_interval=1)  # This is the largest page.
-check(range(1998, 2002), wave_interval=60, current_interval=30, season="11-01..02-29")
-check(range(2015, 2025), wave_interval=60, current_interval=20, buoy=lossy_waves, bridge=360)
-check(range(2020, 2025), wave_interval=60, current_interval=60, buoy=lossy_waves)  # This one warns.
-check(range(1995, 2025), wave_interval=180, current_interval=20, job="dived.csv")
-check(range(2020, 2025), wave_interval=60, current_interval=20, buoy=lossy_waves, bridge=60, job="dived.csv")
-check(range(1995, 2025), wave_interval=180, current_interval=20, hours="06:00..18:00")
-check(range(1967, 1973), wave_interval=60, current_interval=20, buoy=lossy_waves, bridge=120, job="dived.csv", hours="17:45..10:10")
-check_group_that_never_fits()
+CHECKS = [
+    partial(check, range(1995, 2025), wave_interval=180, current_interval=20),
+    partial(check, range(2024, 2025), wave_interval=45, current_interval=1),  # This is the largest page.
+    partial(check, range(1998, 2002), wave_interval=60, current_interval=30, season="11-01..02-29"),
+    partial(check, range(2015, 2025), wave_interval=60, current_interval=20, buoy=lossy_waves, bridge=360),
+    partial(check, range(2020, 2025), wave_interval=60, current_interval=60, buoy=lossy_waves),  # This one warns.
+    partial(check, range(1995, 2025), wave_interval=180, current_interval=20, job="dived.csv"),
+    partial(check, range(2020, 2025), wave_interval=60, current_interval=20, buoy=lossy_waves, bridge=60, job="dived.csv"),
+    partial(check, range(1995, 2025), wave_interval=180, current_interval=20, hours="06:00..18:00"),
+    partial(check, range(1967, 1973), wave_interval=60, current_interval=20, buoy=lossy_waves, bridge=120, job="dived.csv", hours="17:45..10:10"),
+    check_group_that_never_fits,
+]
+
+
+def run_check(position):
+    with tempfile.TemporaryDirectory() as folder:
+        os.chdir(folder)
+        CHECKS[position]()
+
+
+# The model is slow, so the checks share the cores. Each has its own process, servers and folder.
+with multiprocessing.get_context("fork").Pool(4, maxtasksperchild=1) as pool:
+    pool.map(run_check, range(len(CHECKS)), chunksize=1)
