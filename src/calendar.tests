@@ -1,3 +1,5 @@
+import ./helpers { DayOfYear }
+
 fn dates(years: Str, season: Str) -> List<Text> {
   starting_dates(
     Years.read(years) else panic("bad years"),
@@ -20,8 +22,6 @@ test "a leap day counts only in a leap year" {
   expect dates("2019..2020", "02-29..02-29") == ["2020-02-29"]
   expect dates("2019..2019", "02-28..02-29") == ["2019-02-28"]
 }
-
-type DayOfYear = Int where 0 <= it < 366
 
 test "a season has the days that are met on the way from its first to its last" (
   first: DayOfYear,

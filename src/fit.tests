@@ -1,10 +1,6 @@
-import ./helpers { hours_of, series_of, task_of }
+import ./helpers { hours_of, series_of, weld }
 import ./replay { Plan }
 import ./sea { Sea }
-
-fn weld(minutes: job.Length, link: job.UpToAWeek? = none) -> Task {
-  Task { ..task_of("Weld", minutes, 1.5, 0.5, can_pause: false), link }
-}
 
 fn misfit(tasks: [Task], hours: Str = "06:00..18:00") -> Text {
   first_misfit(tasks, hours_of(hours)).map(group => "{group.first}..{group.end}") else "none"

@@ -1,11 +1,22 @@
 import time { Date }
-import ./job { Length, Task }
+import ./job { Length, Task, UpToAWeek }
 import ./minutes { Span }
 import ./replay { Plan }
 import ./sea { Limits, Sea }
 import ./series { Level, Reading, Series }
 import ./shift { Hours }
 import ./trials { Trial }
+
+pub type DayOfYear = Int where 0 <= it < 366
+
+// The first line of a job file, with just the columns that every job needs.
+pub const header = "task,minutes,max_wave_m,max_current_m_s,can_pause\n"
+
+pub fn header_with(more_headings: Str) -> Text { "{header.trim()},{more_headings}\n" }
+
+pub const with_setup = header_with("setup_minutes")
+pub const with_link = header_with("start_within_minutes")
+pub const with_notes = header_with("notes")
 
 // Returns a record that begins at minute `start`, and has a reading every `interval` minutes.
 pub fn series_of(interval: Int, levels: [Level?], start: Int = 0) -> Series {
@@ -26,6 +37,10 @@ pub fn spans(bounds: [(Int, Int)]) -> List<Span> {
 
 pub fn task_of(name: Str, minutes: Length, wave: Level, current: Level, can_pause: Bool) -> Task {
   Task { name, minutes, limits: Limits { wave, current }, can_pause }
+}
+
+pub fn weld(minutes: Length, link: UpToAWeek? = none) -> Task {
+  Task { ..task_of("Weld", minutes, 1.5, 0.5, can_pause: false), link }
 }
 
 pub fn hours_of(text: Str) -> Hours { Hours.read(text) else panic("bad hours") }

@@ -1,4 +1,4 @@
-const header = "task,minutes,max_wave_m,max_current_m_s,can_pause\n"
+import ./helpers { header, header_with, with_link, with_notes, with_setup }
 
 fn problem(text: Str) -> Text {
   _ = parse(text) catch e { return "{e}" }
@@ -48,8 +48,6 @@ test "a job needs tasks, and every column" {
     == "max_current_m_s: there's no column with this name, on line 1"
 }
 
-const with_setup = header.replace("\n", ",setup_minutes\n")
-
 test "a set-up is a whole number up to a week, and a blank is 0" {
   rows = ["", " ", "0", " 30 ", "10080"].map(cell => "Weld,60,1.5,0.5,no,{cell}\n")
   expect parse(with_setup + rows.join("")).map(task => Int(task.setup)) == [0, 0, 0, 30, 10_080]
@@ -63,7 +61,6 @@ test "any other set-up is reported with its line and column" {
   expect message.starts_with("setup_minutes: ") and message.ends_with(", on line 2")
 }
 
-const with_link = header.replace("\n", ",start_within_minutes\n")
 const seal = "Seal,60,2.5,0.5,no,\n"
 
 test "a link is a whole number up to a week, and a blank isn't 0" {
@@ -108,7 +105,7 @@ test "the ignored headings are those that aren't blank and name no column" {
 test "a set-up's heading is either used or named as ignored" {
   pad = each("", " ", "\t", "\u{c}", "\u{a0}", "\u{feff}")
   heading = each("{pad}setup_minutes", "setup_minutes{pad}", "Setup_minutes{pad}")
-  text = header.replace("\n", ",\"{heading}\"\n") + "Weld,60,1.5,0.5,no,30\n"
+  text = header_with("\"{heading}\"") + "Weld,60,1.5,0.5,no,30\n"
   expect ignored_headings(text).size == if parse(text)[0].setup == 30 { 0 } else { 1 }
 }
 
@@ -155,8 +152,6 @@ test "each line's task is read, or the job is refused" (start: [Line; 2], more: 
   expect tasks.map(task => Int(task.minutes)) == List.filled_by(lines.size - 1, i => i + 1)
 }
 
-const with_notes = header.replace("\n", ",notes\n")
-
 fn runs_on(line: Int) -> Text { "{CellRunsOn { line }}" }
 
 test "a name or a heading that runs over more than one line is refused" {
@@ -164,7 +159,7 @@ test "a name or a heading that runs over more than one line is refused" {
   expect problem(header + "\"Seal{split}it\",60,2.5,0.5,no\n") == runs_on(2)
 
   heading = each("{split}setup_minutes", "setup_minutes{split}", "Setup_minutes{split}")
-  expect problem(header.replace("\n", ",\"{heading}\"\n") + "Weld,60,1.5,0.5,no,30\n") == runs_on(1)
+  expect problem(header_with("\"{heading}\"") + "Weld,60,1.5,0.5,no,30\n") == runs_on(1)
 }
 
 test "the first cell that runs on is named, whatever comes after it" (

@@ -5,6 +5,7 @@ import server/scenarios {
   Behavior, CommandResult, FakeResponse, PeerRequest, Peers, peer_address, read_file, run_command,
   set_peer, set_peer_behavior, write_file,
 }
+import ./helpers { header, header_with, with_link, with_notes, with_setup }
 
 with scenarios
 
@@ -59,7 +60,6 @@ fn page(
 
 // ## Running the tool
 
-const header = "task,minutes,max_wave_m,max_current_m_s,can_pause\n"
 const june = "job.csv --years 2020..2021 --season 06-01..06-03"
 
 fn with_servers(scene: fn()) {
@@ -196,7 +196,7 @@ test "two ditto marks are refused, and don't drop a task" {
       Test,240,2.0,0.5,yes,
 
       """
-    expect refusal(header.replace("\n", ",notes\n") + rows)
+    expect refusal(with_notes + rows)
       == "days-lost: job.csv: a cell runs over more than one line, beginning on line 3 "
         + "(a quotation mark may be the cause)\n"
   })
@@ -478,7 +478,7 @@ test "the top of the report says when missing data cut off too many replays" {
 // ## Set-ups
 
 fn run_job(more_columns: Str, rows: Str, options: Str = "") -> CommandResult {
-  write_file("dived.csv", header.replace("\n", ",{more_columns}\n") + rows)
+  write_file("dived.csv", header_with(more_columns) + rows)
   run_command("dived.csv {one_date} {options} --csv out.csv")
 }
 
@@ -527,7 +527,7 @@ test "a task that can't pause sets up as part of its window" {
 test "set-ups that are all blank or 0 change nothing in the report" {
   with_servers(() => {
     rows = "Clean,180,2.5,0.5,yes,0\nWeld,90,1.5,0.3,no,\n"
-    write_file("job.csv", header.replace("\n", ",setup_minutes\n") + rows)
+    write_file("job.csv", with_setup + rows)
     expect run_command(june) == CommandResult { stdout: june_report }
   })
 }
@@ -707,9 +707,6 @@ fn too_long_for(hours: Str, label: Str) -> Text {
   "days-lost: job.csv: even in a flat calm, --hours {hours} has no room for task {label}\n"
 }
 
-const with_link = header.replace("\n", ",start_within_minutes\n")
-const with_setup = header.replace("\n", ",setup_minutes\n")
-
 test "a group is refused if its link is too short for the night, and replayed if it isn't" {
   with_servers(() => {
     seal = "Seal,700,30,15,no,\n"
@@ -734,7 +731,7 @@ test "the first task that can't fit in the hours is named" {
 
 test "a task that can't pause and is longer than the shift is refused, with no other message" {
   with_servers(() => {
-    text = header.replace("\n", ",notes\n") + "\"Weld \"\"A\"\" \u{1b}é\",721,1.5,0.5,no,\n"
+    text = with_notes + "\"Weld \"\"A\"\" \u{1b}é\",721,1.5,0.5,no,\n"
     expect refusal(text, "--hours 06:00..18:00")
       == too_long_for("06:00..18:00", "1: Weld \"A\" \u{fffd}é")
   })
@@ -754,7 +751,7 @@ test "--hours takes only two different times, and no server is called otherwise"
 test "each ignored heading gets a warning, and nothing else changes" {
   with_servers(() => {
     rows = "Clean,180,2.5,0.5,yes,30,,a\nWeld,90,1.5,0.3,no,30,,b\n"
-    write_file("job.csv", header.replace("\n", ",setup_mins,,Diver's notes\n") + rows)
+    write_file("job.csv", header_with("setup_mins,,Diver's notes") + rows)
     expect run_command(june) == CommandResult {
       stdout: june_report,
       stderr: """

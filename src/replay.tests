@@ -1,4 +1,4 @@
-import ./helpers { hours_of, series_of, task_of }
+import ./helpers { hours_of, series_of, task_of, weld }
 import ./series { Level }
 
 // ## Examples
@@ -57,10 +57,7 @@ test "a replay crosses a bridged gap only if it spends a minute in the gap itsel
 
 // Seal can be done in any of these waves, and Weld only in the calm ones.
 fn seal_and_weld(waves: [Level?], link: job.UpToAWeek, seal: job.Length = 60) -> Plan {
-  tasks = [
-    task_of("Seal", seal, 2.5, 0.5, can_pause: false),
-    Task { ..task_of("Weld", 60, 1.5, 0.5, can_pause: false), link },
-  ]
+  tasks = [task_of("Seal", seal, 2.5, 0.5, can_pause: false), weld(60, link)]
   Plan.new(tasks, Sea { waves: series_of(60, waves), currents: series_of(6000, [0.1]) })
 }
 
@@ -87,8 +84,6 @@ fn in_shifts(hours: Str, tasks: [Task], waves: [Level?] = List<Level?>.filled(72
   Plan.new(tasks, sea, hours_of(hours))
 }
 
-fn weld(minutes: job.Length) -> Task { task_of("Weld", minutes, 1.5, 0.5, can_pause: false) }
-
 test "a task that can't pause has to fit in one shift, with its set-up" {
   expect totals(in_shifts("06:00..18:00", [Task { ..weld(700), setup: 20 }]).replay(0))
     == (:finished, 720, 360)
@@ -103,12 +98,12 @@ test "a task that can't pause may run over midnight, if the shift does" {
 test "a link's minutes run on through the night" {
   // The second weld can't be done in the same shift as the first.
   (link, waits) = each((840, [360, 840]), (720, [480, 720]))
-  plan = in_shifts("06:00..18:00", [weld(600), Task { ..weld(600), link }])
+  plan = in_shifts("06:00..18:00", [weld(600), weld(600, link)])
   expect plan.replay(0).turns.map(turn => Int(turn.waiting)) == waits
 }
 
 test "a group isn't started if the night would break its link" {
-  plan = in_shifts("06:00..18:00", [weld(600), Task { ..weld(600), link: 719 }])
+  plan = in_shifts("06:00..18:00", [weld(600), weld(600, link: 719)])
   expect totals(plan.replay(0)) == (:end_of_record, 0, 72 * 60)
 }
 

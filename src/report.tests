@@ -1,5 +1,5 @@
 import time { Date }
-import ./helpers { hours_of, series_of, six_days, task_of }
+import ./helpers { DayOfYear, hours_of, series_of, six_days, task_of }
 import ./replay { Plan }
 import ./sea { Sea }
 import ./series { Level }
@@ -41,8 +41,6 @@ test "the whole report" {
 
 const months =
   "January February March April May June July August September October November December"
-
-type DayOfYear = Int where 0 <= it < 366
 
 // Returns a day of a leap year, as it's written in `--season` and in words.
 fn written(day: DayOfYear) -> (Text, Text) {
