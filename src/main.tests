@@ -60,19 +60,41 @@ fn page(
 
 // ## Running the tool
 
-const june = "job.csv --years 2020..2021 --season 06-01..06-03"
+const june_dates = "--years 2020..2021 --season 06-01..06-03"
+const june = "job.csv {june_dates}"
+const one_date = "--years 2021..2021 --season 06-01..06-01"
 
 fn with_servers(scene: fn()) {
   urls: [Str] = [
     "WAVES_URL={peer_address("waves")}/site",
     "CURRENTS_URL={peer_address("currents")}/site",
   ]
-  files: [(Str, [u8])] = [
-    ("job.csv", "{header}Clean,180,2.5,0.5,yes\nWeld,90,1.5,0.3,no\n"),
-    ("endless.csv", "{header}Weld,121,1.5,0.3,no\n"),
-    ("broken.csv", "{header}Weld,0,1.5,0.3,no\n"),
-  ]
+  files: [(Str, [u8])] = [("job.csv", "{header}Clean,180,2.5,0.5,yes\nWeld,90,1.5,0.3,no\n")]
   scenarios.run(main, autostart: false, settings: urls, files: files, scene)
+}
+
+// Replaces job.csv and runs it, saving the replays in out.csv.
+fn run_job(job_text: Str, options: Str = one_date, settings: Str = "") -> CommandResult {
+  write_file("job.csv", job_text)
+  run_command("{settings} job.csv {options} --csv out.csv")
+}
+
+// Runs a job with no usable address, so that any other refusal has come before that's looked at.
+fn refusal(job_text: Str, options: Str = "") -> Text {
+  result = run_job(job_text, "--years 2021..2021 {options}", settings: "WAVES_URL=nonsense")
+  expect result.exit_code == 2 and result.stdout == "" and read_file("out.csv") is none
+  result.stderr
+}
+
+// Returns the first replay's date and outcome, its duration, working and waiting minutes, and each
+// task's wait.
+fn first_row() -> Text {
+  saved = read_file("out.csv") else panic("the CSV was saved")
+  saved.lines()[1]
+}
+
+fn weld_job(minutes: Int, can_pause: Str = "no") -> Text {
+  "{header}Weld,{minutes},1.5,0.5,{can_pause}\n"
 }
 
 // Cleaning takes two slack tides and ends at 07:00. The weld doesn't fit in the hour that's left,
@@ -144,7 +166,7 @@ test "--csv doesn't overwrite the job, and says if it can't save" {
 
 test "a job that never finishes exits with 1" {
   with_servers(() => {
-    result = run_command("endless.csv --years 2020..2021")
+    result = run_job("{header}Weld,121,1.5,0.3,no\n", "--years 2020..2021")
     expect result.exit_code == 1 and result.stderr == "days-lost: no replay finished\n"
     expect result.stdout.starts_with("""
       The season is 1 January to 31 December.
@@ -155,6 +177,7 @@ test "a job that never finishes exits with 1" {
 
 test "bad input exits with 2" {
   with_servers(() => {
+    write_file("broken.csv", weld_job(0))
     expect run_command("broken.csv --years 2020..2021") == CommandResult {
       exit_code: 2,
       stderr: "days-lost: broken.csv: minutes: must be at least 1, on line 2\n",
@@ -168,14 +191,6 @@ test "bad input exits with 2" {
     expect run_command("absent.csv --years 2020..2021").exit_code == 2
     expect run_command("job.csv --years 2021..2020").exit_code == 2
   })
-}
-
-// Runs a job with no usable address, so that any other refusal has come before that's looked at.
-fn refusal(job_text: Str, options: Str = "") -> Text {
-  write_file("job.csv", job_text)
-  result = run_command("WAVES_URL=nonsense job.csv --years 2021..2021 {options} --csv out.csv")
-  expect result.exit_code == 2 and result.stdout == "" and read_file("out.csv") is none
-  result.stderr
 }
 
 test "a limit in centimetres is refused" {
@@ -282,7 +297,6 @@ test "nonsense from a server leaves an earlier CSV as it was, and a good run rep
 // ## Records that a test writes out
 
 const june_first = "2021-06-01T00:00:00Z"
-const one_date = "--years 2021..2021 --season 06-01..06-01"
 
 // Has a server send these values, one each interval. A dash is a reading that's left out.
 fn serve(peer: Str, values: Str, start: Str = june_first, interval: Int = 60) {
@@ -304,25 +318,14 @@ fn serve_calm_june() {
   serve("currents", "0.1 ".repeat(30 * 24))
 }
 
-fn run_weld(minutes: Int, options: Str = one_date, can_pause: Str = "no") -> CommandResult {
-  write_file("weld.csv", "{header}Weld,{minutes},1.5,0.5,{can_pause}\n")
-  run_command("weld.csv {options} --csv out.csv")
-}
-
-// Returns the first replay's date and outcome, and its duration, working and waiting minutes.
-fn first_replay() -> Text {
-  saved = read_file("out.csv") else panic("the CSV was saved")
-  saved.lines()[1].cut_last(',').0
-}
-
 test "a slack reading doesn't hold while the tide builds" {
   with_servers(() => {
     serve_calm_june()
     serve("currents", "0.2 0.4 0.9 0.5 0.3 0.2 0.9")
-    expect run_weld(120).exit_code == 0
-    expect first_replay() == "2021-06-01,finished,300,120,180"
-    expect run_weld(120, can_pause: "yes").exit_code == 0
-    expect first_replay() == "2021-06-01,finished,240,120,120"
+    expect run_job(weld_job(120)).exit_code == 0
+    expect first_row() == "2021-06-01,finished,300,120,180,180"
+    expect run_job(weld_job(120, can_pause: "yes")).exit_code == 0
+    expect first_row() == "2021-06-01,finished,240,120,120,120"
   })
 }
 
@@ -339,12 +342,12 @@ fn serve_new_year(waves: Str) {
 test "the first reading of a year raises the last of the year before, unless it's null" {
   with_servers(() => {
     serve_new_year("2.0 1.0")
-    expect run_weld(60, new_years_eve).exit_code == 0
-    expect first_replay() == "2020-12-31,finished,1560,60,1500"
+    expect run_job(weld_job(60), new_years_eve).exit_code == 0
+    expect first_row() == "2020-12-31,finished,1560,60,1500,1500"
 
     serve_new_year("null 1.0")
-    expect run_weld(60, new_years_eve).exit_code == 0
-    expect first_replay() == "2020-12-31,finished,60,60,0"
+    expect run_job(weld_job(60), new_years_eve).exit_code == 0
+    expect first_row() == "2020-12-31,finished,60,60,0,0"
   })
 }
 
@@ -357,18 +360,18 @@ test "a gap in the waves stops a replay, unless it's short enough to bridge" {
     serve_calm_june()
     serve("waves", "1.0 1.2 null - 1.4 1.0 1.0")
     for option in ["", "--bridge-waves 0", "--bridge-waves 119"] {
-      expect run_weld(300, "{one_date} {option}").exit_code == 1
-      expect first_replay() == "2021-06-01,missing_data,120,0,120"
+      expect run_job(weld_job(300), "{one_date} {option}").exit_code == 1
+      expect first_row() == "2021-06-01,missing_data,120,0,120,120"
     }
 
-    bridged = run_weld(300, "{one_date} --bridge-waves 120")
+    bridged = run_job(weld_job(300), "{one_date} --bridge-waves 120")
     expect bridged.exit_code == 0 and third_line(bridged) == "{crossed} 1."
-    expect first_replay() == "2021-06-01,finished,300,300,0"
+    expect first_row() == "2021-06-01,finished,300,300,0,0"
 
     serve("waves", "1.0 1.2 null - 1.6 1.0 1.0")
-    waited = run_weld(120, "{one_date} --bridge-waves 120", can_pause: "yes")
+    waited = run_job(weld_job(120, can_pause: "yes"), "{one_date} --bridge-waves 120")
     expect waited.exit_code == 0 and third_line(waited) == "{crossed} 1."
-    expect first_replay() == "2021-06-01,finished,360,120,240"
+    expect first_row() == "2021-06-01,finished,360,120,240,240"
   })
 }
 
@@ -379,8 +382,8 @@ test "the line on bridging is there whenever it's asked for, and counts only fin
       == CommandResult { stdout: june_report.replace("finished.\n", "finished.\n{crossed} 0.\n") }
 
     serve("waves", "1.0 null 1.0")
-    result = run_weld(300, "{one_date} --bridge-waves 60")
-    expect first_replay() == "2021-06-01,end_of_record,180,0,180"
+    result = run_job(weld_job(300), "{one_date} --bridge-waves 60")
+    expect first_row() == "2021-06-01,end_of_record,180,0,180,180"
     expect result.exit_code == 1 and third_line(result) == "{crossed} 0."
   })
 }
@@ -390,8 +393,8 @@ test "a gap in the currents is never bridged" {
     serve_calm_june()
     serve("currents", "0.1 0.1 null - 0.1 0.1 0.1")
     option = each("", "--bridge-waves 120", "--bridge-waves 360")
-    expect run_weld(300, "{one_date} {option}").exit_code == 1
-    expect first_replay() == "2021-06-01,missing_data,120,0,120"
+    expect run_job(weld_job(300), "{one_date} {option}").exit_code == 1
+    expect first_row() == "2021-06-01,missing_data,120,0,120,120"
   })
 }
 
@@ -399,10 +402,10 @@ test "a gap that crosses the new year is one gap" {
   with_servers(() => {
     serve_new_year("null 1.0 1.0")
     serve("waves", "1.0 ".repeat(23), "2020-12-31T00:00:00Z")
-    expect run_weld(1500, "{new_years_eve} --bridge-waves 119").exit_code == 1
-    expect first_replay() == "2020-12-31,missing_data,1380,0,1380"
-    expect run_weld(1500, "{new_years_eve} --bridge-waves 120").exit_code == 0
-    expect first_replay() == "2020-12-31,finished,1500,1500,0"
+    expect run_job(weld_job(1500), "{new_years_eve} --bridge-waves 119").exit_code == 1
+    expect first_row() == "2020-12-31,missing_data,1380,0,1380,1380"
+    expect run_job(weld_job(1500), "{new_years_eve} --bridge-waves 120").exit_code == 0
+    expect first_row() == "2020-12-31,finished,1500,1500,0,0"
   })
 }
 
@@ -423,7 +426,7 @@ const all_june = "--years 2021..2021 --season 06-01..06-30"
 fn run_in_waves(days: [(Size, Str)], options: Str = "") -> CommandResult {
   serve_calm_june()
   serve("waves", days.map(((count, value)) => "{value} ".repeat(count * 24)).join(""))
-  run_weld(600, "{all_june} {options}", can_pause: "yes")
+  run_job(weld_job(600, can_pause: "yes"), "{all_june} {options}")
 }
 
 test "the top warns when a storm runs into the end of the record" {
@@ -462,37 +465,26 @@ test "the top of the report says when missing data cut off too many replays" {
     warning = "2 of the 10 replays didn't finish, so don't quote from these figures."
     serve_calm_june()
     serve("waves", "1.0 null " + "1.0 ".repeat(30 * 24 - 2))
-    expect run_weld(120, ten_dates).stdout.starts_with("{replayed}, and 9 finished.\n\n")
+    expect run_job(weld_job(120), ten_dates).stdout.starts_with("{replayed}, and 9 finished.\n\n")
 
     serve("waves", "1.0 null " + "1.0 ".repeat(22) + "null " + "1.0 ".repeat(29 * 24 - 1))
-    result = run_weld(120, ten_dates)
+    result = run_job(weld_job(120), ten_dates)
     first = "{replayed}, and 8 finished."
     expect result.exit_code == 0 and result.stdout.starts_with("{first}\n{warning}\n\n")
-    expect run_weld(120, "{ten_dates} --bridge-waves 59").stdout
+    expect run_job(weld_job(120), "{ten_dates} --bridge-waves 59").stdout
       .starts_with("{first}\n{crossed} 0.\n{warning}\n\n")
-    expect run_weld(120, "{ten_dates} --bridge-waves 60").stdout
+    expect run_job(weld_job(120), "{ten_dates} --bridge-waves 60").stdout
       .starts_with("{replayed}, and 10 finished.\n{crossed} 2.\n\n")
   })
 }
 
 // ## Set-ups
 
-fn run_job(more_columns: Str, rows: Str, options: Str = "") -> CommandResult {
-  write_file("dived.csv", header_with(more_columns) + rows)
-  run_command("dived.csv {one_date} {options} --csv out.csv")
-}
-
-// Returns the first replay's whole row, with each task's wait.
-fn first_row() -> Text {
-  saved = read_file("out.csv") else panic("the CSV was saved")
-  saved.lines()[1]
-}
-
 // The tide is too strong from 02:00 until 04:00, and from 05:00 until 07:00.
 fn run_in_two_tides(minutes: Int, can_pause: Str, setup: Str) -> CommandResult {
   serve_calm_june()
   serve("currents", "0.1 0.1 0.1 0.9 0.1 0.1 0.9 " + "0.1 ".repeat(30 * 24 - 7))
-  run_job("setup_minutes", "Clean,{minutes},1.5,0.5,{can_pause},{setup}\n")
+  run_job("{with_setup}Clean,{minutes},1.5,0.5,{can_pause},{setup}\n")
 }
 
 test "a task that can pause sets up again in each spell" {
@@ -527,16 +519,15 @@ test "a task that can't pause sets up as part of its window" {
 test "set-ups that are all blank or 0 change nothing in the report" {
   with_servers(() => {
     rows = "Clean,180,2.5,0.5,yes,0\nWeld,90,1.5,0.3,no,\n"
-    write_file("job.csv", with_setup + rows)
-    expect run_command(june) == CommandResult { stdout: june_report }
+    expect run_job(with_setup + rows, june_dates) == CommandResult { stdout: june_report }
   })
 }
 
 test "a set-up that's too long exits with 2, and no server is called" {
   with_servers(() => {
-    expect run_job("setup_minutes", "Clean,150,1.5,0.5,yes,10081\n") == CommandResult {
+    expect run_job("{with_setup}Clean,150,1.5,0.5,yes,10081\n") == CommandResult {
       exit_code: 2,
-      stderr: "days-lost: dived.csv: setup_minutes: must be from 0 to 10080, on line 2\n",
+      stderr: "days-lost: job.csv: setup_minutes: must be from 0 to 10080, on line 2\n",
     }
 
     expect Peers.respond never called
@@ -545,8 +536,6 @@ test "a set-up that's too long exits with 2, and no server is called" {
 
 // ## Links
 
-const both_columns = "start_within_minutes,setup_minutes"
-
 // The waves are too high to weld from 02:00 until 04:00.
 fn serve_swell() {
   serve_calm_june()
@@ -554,7 +543,8 @@ fn serve_swell() {
 }
 
 fn grind_and_weld(link: Str, setup: Str = "", options: Str = "") -> CommandResult {
-  run_job(both_columns, "Grind,60,2.5,0.5,no,,\nWeld,120,1.5,0.5,no,{link},{setup}\n", options)
+  rows = "Grind,60,2.5,0.5,no,,\nWeld,120,1.5,0.5,no,{link},{setup}\n"
+  run_job(header_with("start_within_minutes,setup_minutes") + rows, "{one_date} {options}")
 }
 
 test "a task is held back just as long as its link needs" {
@@ -585,12 +575,12 @@ test "each of three linked tasks starts as early as it can" {
   with_servers(() => {
     rows = "Seal,60,2.5,0.5,no,\nHeat,60,2.5,1.0,no,30\nWeld,120,1.5,1.0,no,30\n"
     serve_swell()
-    result = run_job("start_within_minutes", rows)
+    result = run_job(with_link + rows)
     expect result.exit_code == 0 and first_row() == "2021-06-01,finished,360,240,120,60,30,30"
     expect result.stdout.contains("Share\n1-3: Seal + Heat + Weld  0d 02h 00m   100%\n\n")
 
     serve("currents", "0.1 0.1 0.9 " + "0.1 ".repeat(30 * 24 - 3))
-    expect run_job("start_within_minutes", rows).exit_code == 0
+    expect run_job(with_link + rows).exit_code == 0
     expect first_row() == "2021-06-01,finished,420,240,180,180,0,0"
   })
 }
@@ -625,9 +615,9 @@ test "a link may be kept across a bridged gap" {
 test "a link that isn't allowed exits with 2, and no server is called" {
   with_servers(() => {
     rows = each("Weld,120,1.5,0.5,no,0\n", "Cut,60,2.5,0.5,yes,\nWeld,120,1.5,0.5,no,60\n")
-    result = run_job("start_within_minutes", rows)
+    result = run_job(with_link + rows)
     expect result.exit_code == 2 and result.stdout == ""
-    expect result.stderr.starts_with("days-lost: dived.csv: start_within_minutes: must be blank ")
+    expect result.stderr.starts_with("days-lost: job.csv: start_within_minutes: must be blank ")
     expect Peers.respond never called
   })
 }
@@ -636,7 +626,7 @@ test "a link that isn't allowed exits with 2, and no server is called" {
 
 fn clean_in_shifts(hours: Str, minutes: Int, setup: Str = "") -> CommandResult {
   serve_calm_june()
-  run_job("setup_minutes", "Clean,{minutes},1.5,0.5,yes,{setup}\n", "--hours {hours}")
+  run_job("{with_setup}Clean,{minutes},1.5,0.5,yes,{setup}\n", "{one_date} --hours {hours}")
 }
 
 test "work stops when the shift ends, and carries on in the next" {
@@ -679,8 +669,8 @@ test "a wait is charged to the next task, whether it's for the shift or the sea"
   with_servers(() => {
     serve_calm_june()
     serve("waves", "1.0 1.0 1.0 2.0 1.0 1.0 1.0 1.0 2.0 " + "1.0 ".repeat(30 * 24 - 9))
-    write_file("job.csv", "{header}Clean,60,1.5,0.5,yes\nCut,120,1.5,0.5,yes\n")
-    result = run_command("job.csv {one_date} --hours 06:00..18:00 --csv out.csv")
+    rows = "Clean,60,1.5,0.5,yes\nCut,120,1.5,0.5,yes\n"
+    result = run_job(header + rows, "{one_date} --hours 06:00..18:00")
     expect result.exit_code == 0 and first_row() == "2021-06-01,finished,660,180,480,360,120"
     expect result.stdout.contains("\nMean wait outside 06:00..18:00 UTC: 0d 06h 00m.\n")
   })
@@ -697,8 +687,8 @@ test "the line on the hours is left out if no replay finished" {
   with_servers(() => {
     serve_calm_june()
     serve("waves", "2.0 ".repeat(30 * 24))
-    result = run_weld(720, "{one_date} --hours 06:00..18:00")
-    expect result.exit_code == 1 and first_replay() == "2021-06-01,end_of_record,43200,0,43200"
+    result = run_job(weld_job(720), "{one_date} --hours 06:00..18:00")
+    expect result.exit_code == 1 and first_row() == "2021-06-01,end_of_record,43200,0,43200,43200"
     expect not result.stdout.contains("Mean wait outside")
   })
 }
@@ -714,8 +704,7 @@ test "a group is refused if its link is too short for the night, and replayed if
       == too_long_for("06:00..18:00", "1-2: Seal + Weld")
 
     serve_calm_june()
-    result =
-      run_job("start_within_minutes", "{seal}Weld,60,1.5,0.5,no,720\n", "--hours 06:00..18:00")
+    result = run_job("{with_link}{seal}Weld,60,1.5,0.5,no,720\n", "{one_date} --hours 06:00..18:00")
     expect result.exit_code == 0 and result.stdout.starts_with("The season is 1 June to 1 June.\n")
     expect first_row() == "2021-06-01,finished,1860,760,1100,380,720"
   })
@@ -751,8 +740,7 @@ test "--hours takes only two different times, and no server is called otherwise"
 test "each ignored heading gets a warning, and nothing else changes" {
   with_servers(() => {
     rows = "Clean,180,2.5,0.5,yes,30,,a\nWeld,90,1.5,0.3,no,30,,b\n"
-    write_file("job.csv", header_with("setup_mins,,Diver's notes") + rows)
-    expect run_command(june) == CommandResult {
+    expect run_job(header_with("setup_mins,,Diver's notes") + rows, june_dates) == CommandResult {
       stdout: june_report,
       stderr: """
         days-lost: warning: job.csv: ignoring the column setup_mins
@@ -765,7 +753,8 @@ test "each ignored heading gets a warning, and nothing else changes" {
 
 test "a heading can't control the terminal, or add a line" {
   with_servers(() => {
-    result = run_job("\"\u{1b}[2J{each("\n", "\u{b}", "\u{85}")}x\"", "Weld,90,1.5,0.3,no,\n")
+    heading = "\"\u{1b}[2J{each("\n", "\u{b}", "\u{85}")}x\""
+    result = run_job(header_with(heading) + "Weld,90,1.5,0.3,no,\n")
     expect result.stderr.lines().size == 1 and not result.stderr.contains("\u{1b}")
   })
 }
