@@ -1,11 +1,6 @@
-import ./helpers { spans }
+import ./helpers { page_of, spans }
 
 const buoy = web.site("https://sea.example/buoy")
-
-fn page_of(interval: Int, entries: [(Str, Str)], unit: Str = "m") -> Text {
-  readings = entries.map(((at, value)) => "\{\"time\":\"{at}\",\"value\":{value}}").join(",")
-  "\{\"unit\":\"{unit}\",\"interval_minutes\":{interval},\"readings\":[{readings}]}"
-}
 
 // Fetches the waves from a server that has these pages, the first of which is for 1969.
 fn fetch_pages(pages: [Text]) -> Series {

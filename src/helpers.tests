@@ -18,6 +18,12 @@ pub const with_setup = header_with("setup_minutes")
 pub const with_link = header_with("start_within_minutes")
 pub const with_notes = header_with("notes")
 
+// Returns a server's page. Each entry is a time and a value, as they're written.
+pub fn page_of(interval: Int, entries: [(Text, Text)], unit: Str = "m") -> Text {
+  readings = entries.map(((at, value)) => "\{\"time\":\"{at}\",\"value\":{value}}").join(",")
+  "\{\"unit\":\"{unit}\",\"interval_minutes\":{interval},\"readings\":[{readings}]}"
+}
+
 // Returns a record that begins at minute `start`, and has a reading every `interval` minutes.
 pub fn series_of(interval: Int, levels: [Level?], start: Int = 0) -> Series {
   var record = Series.new()

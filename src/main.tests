@@ -1,11 +1,10 @@
 // These tests run the real main against two fake servers, on a simulated network and clock.
-import json
-import time { Date }
+import time
 import server/scenarios {
   Behavior, CommandResult, FakeResponse, PeerRequest, Peers, peer_address, read_file, run_command,
   set_peer, set_peer_behavior, write_file,
 }
-import ./helpers { header, header_with, with_link, with_notes, with_setup }
+import ./helpers { header, header_with, page_of, with_link, with_notes, with_setup }
 
 with scenarios
 
@@ -28,34 +27,42 @@ Servers is Peers {
       else => return FakeResponse { status: 404 }
     }
 
+    start = "{year}-06-01T00:00:00Z"
     if request.peer == "currents" {
-      return page(year, "m/s", 2, hour => if hour % 6 < 4 { "0.25" } else { "1.1" })
+      return FakeResponse { body: page("currents", "0.25 0.25 1.1 ".repeat(16), start, 120) }
     }
 
-    page(year, "m", 3, hour => match (year, 1 + hour / 24) {
-      (2021, 2) => "4.5"
-      (2020, 3) => "null"
-      else => "0.8"
-    })
+    days = if year == 2020 { ["0.8", "0.8", "null", "0.8"] } else { ["0.8", "4.5", "0.8", "0.8"] }
+    values = days.map(value => "{value} ".repeat(8)).join("")
+    FakeResponse { body: page("waves", values, start, 180) }
   }
 }
 
 with Peers = Servers {}
 
-fn page(
-  year: time.Year,
-  unit: Str,
-  interval_hours: Int,
-  value_at: fn(Int) -> Text,
-) -> FakeResponse {
-  start = Date { year, month: 6, day: 1 }.start_of_day()
-  readings = List.filled_by(4 * 24 / interval_hours, i => {
-    hour = i * interval_hours
-    "\{\"time\":\"{start + 1h * hour}\",\"value\":{value_at(hour)}}"
-  })
+// Returns a page with these values, one each interval. A dash is a reading that's left out.
+fn page(peer: Str, values: Str, start: Str, interval: Int) -> Text {
+  first = time.parse(start) else panic("the start is a time")
+  var entries = List<(Text, Text)>()
+  for i, value in values.words().list() {
+    if value != "-" { entries.push(("{first + 1m * (i * interval)}", value)) }
+  }
 
-  body = json.object().put("unit", unit).put("interval_minutes", interval_hours * 60)
-  FakeResponse { body: body.raw_list("readings", readings).finish() }
+  page_of(interval, entries, unit: if peer == "waves" { "m" } else { "m/s" })
+}
+
+// Has a server send just these values for the year that they start in.
+fn serve(peer: Str, values: Str, start: Str = "2021-06-01T00:00:00Z", interval: Int = 60) {
+  Peers.pages["{peer}/GET/site/{start.cut('-').0}.json"] = page(peer, values, start, interval)
+}
+
+const hours_in_june = 30 * 24
+
+// Has the servers send hourly values for all of June 2021, which are these and then a calm.
+fn serve_june(waves: Str = "", currents: Str = "") {
+  for (peer, first, calm) in [("waves", waves, " 1.0"), ("currents", currents, " 0.1")] {
+    serve(peer, first + calm.repeat(hours_in_june - first.words().count()))
+  }
 }
 
 // ## Running the tool
@@ -296,31 +303,9 @@ test "nonsense from a server leaves an earlier CSV as it was, and a good run rep
 
 // ## Records that a test writes out
 
-const june_first = "2021-06-01T00:00:00Z"
-
-// Has a server send these values, one each interval. A dash is a reading that's left out.
-fn serve(peer: Str, values: Str, start: Str = june_first, interval: Int = 60) {
-  first = time.parse(start) else panic("the start is a time")
-  var readings = List<Text>()
-  for i, value in values.words().list() {
-    at = first + 1m * (i * interval)
-    if value != "-" { readings.push("\{\"time\":\"{at}\",\"value\":{value}}") }
-  }
-
-  unit = if peer == "waves" { "m" } else { "m/s" }
-  head = json.object().put("unit", unit).put("interval_minutes", interval)
-  Peers.pages["{peer}/GET/site/{time.date(first).year}.json"] =
-    head.raw_list("readings", readings).finish()
-}
-
-fn serve_calm_june() {
-  serve("waves", "1.0 ".repeat(30 * 24))
-  serve("currents", "0.1 ".repeat(30 * 24))
-}
-
 test "a slack reading doesn't hold while the tide builds" {
   with_servers(() => {
-    serve_calm_june()
+    serve_june()
     serve("currents", "0.2 0.4 0.9 0.5 0.3 0.2 0.9")
     expect run_job(weld_job(120)).exit_code == 0
     expect first_row() == "2021-06-01,finished,300,120,180,180"
@@ -357,7 +342,7 @@ fn third_line(result: CommandResult) -> Text { result.stdout.lines()[2] }
 
 test "a gap in the waves stops a replay, unless it's short enough to bridge" {
   with_servers(() => {
-    serve_calm_june()
+    serve_june()
     serve("waves", "1.0 1.2 null - 1.4 1.0 1.0")
     for option in ["", "--bridge-waves 0", "--bridge-waves 119"] {
       expect run_job(weld_job(300), "{one_date} {option}").exit_code == 1
@@ -390,7 +375,7 @@ test "the line on bridging is there whenever it's asked for, and counts only fin
 
 test "a gap in the currents is never bridged" {
   with_servers(() => {
-    serve_calm_june()
+    serve_june()
     serve("currents", "0.1 0.1 null - 0.1 0.1 0.1")
     option = each("", "--bridge-waves 120", "--bridge-waves 360")
     expect run_job(weld_job(300), "{one_date} {option}").exit_code == 1
@@ -424,8 +409,7 @@ const all_june = "--years 2021..2021 --season 06-01..06-30"
 
 // Each entry is a number of days, and their hourly value.
 fn run_in_waves(days: [(Size, Str)], options: Str = "") -> CommandResult {
-  serve_calm_june()
-  serve("waves", days.map(((count, value)) => "{value} ".repeat(count * 24)).join(""))
+  serve_june(waves: days.map(((count, value)) => "{value} ".repeat(count * 24)).join(""))
   run_job(weld_job(600, can_pause: "yes"), "{all_june} {options}")
 }
 
@@ -463,11 +447,10 @@ test "the top of the report says when missing data cut off too many replays" {
     ten_dates = "--years 2021..2021 --season 06-01..06-10"
     replayed = "The season is 1 June to 10 June.\nReplayed the job from 10 starting dates"
     warning = "2 of the 10 replays didn't finish, so don't quote from these figures."
-    serve_calm_june()
-    serve("waves", "1.0 null " + "1.0 ".repeat(30 * 24 - 2))
+    serve_june(waves: "1.0 null")
     expect run_job(weld_job(120), ten_dates).stdout.starts_with("{replayed}, and 9 finished.\n\n")
 
-    serve("waves", "1.0 null " + "1.0 ".repeat(22) + "null " + "1.0 ".repeat(29 * 24 - 1))
+    serve_june(waves: "1.0 null " + "1.0 ".repeat(22) + "null")
     result = run_job(weld_job(120), ten_dates)
     first = "{replayed}, and 8 finished."
     expect result.exit_code == 0 and result.stdout.starts_with("{first}\n{warning}\n\n")
@@ -482,8 +465,7 @@ test "the top of the report says when missing data cut off too many replays" {
 
 // The tide is too strong from 02:00 until 04:00, and from 05:00 until 07:00.
 fn run_in_two_tides(minutes: Int, can_pause: Str, setup: Str) -> CommandResult {
-  serve_calm_june()
-  serve("currents", "0.1 0.1 0.1 0.9 0.1 0.1 0.9 " + "0.1 ".repeat(30 * 24 - 7))
+  serve_june(currents: "0.1 0.1 0.1 0.9 0.1 0.1 0.9")
   run_job("{with_setup}Clean,{minutes},1.5,0.5,{can_pause},{setup}\n")
 }
 
@@ -536,11 +518,9 @@ test "a set-up that's too long exits with 2, and no server is called" {
 
 // ## Links
 
-// The waves are too high to weld from 02:00 until 04:00.
-fn serve_swell() {
-  serve_calm_june()
-  serve("waves", "1.0 1.0 1.0 2.0 " + "1.0 ".repeat(30 * 24 - 4))
-}
+// These waves are too high to weld from 02:00 until 04:00.
+const swell = "1.0 1.0 1.0 2.0"
+const swell_with_a_null = "1.0 1.0 null 2.0"
 
 fn grind_and_weld(link: Str, setup: Str = "", options: Str = "") -> CommandResult {
   rows = "Grind,60,2.5,0.5,no,,\nWeld,120,1.5,0.5,no,{link},{setup}\n"
@@ -549,7 +529,7 @@ fn grind_and_weld(link: Str, setup: Str = "", options: Str = "") -> CommandResul
 
 test "a task is held back just as long as its link needs" {
   with_servers(() => {
-    serve_swell()
+    serve_june(waves: swell)
     (link, waits) = each(("", "0,180"), ("180", "0,180"), ("60", "120,60"), ("0", "180,0"))
     result = grind_and_weld(link)
     expect result.exit_code == 0 and first_row() == "2021-06-01,finished,360,180,180,{waits}"
@@ -565,7 +545,7 @@ test "a task is held back just as long as its link needs" {
 
 test "a link runs to the start of the set-up" {
   with_servers(() => {
-    serve_swell()
+    serve_june(waves: swell)
     expect grind_and_weld("60", setup: "30").exit_code == 0
     expect first_row() == "2021-06-01,finished,390,210,180,120,60"
   })
@@ -574,29 +554,21 @@ test "a link runs to the start of the set-up" {
 test "each of three linked tasks starts as early as it can" {
   with_servers(() => {
     rows = "Seal,60,2.5,0.5,no,\nHeat,60,2.5,1.0,no,30\nWeld,120,1.5,1.0,no,30\n"
-    serve_swell()
+    serve_june(waves: swell)
     result = run_job(with_link + rows)
     expect result.exit_code == 0 and first_row() == "2021-06-01,finished,360,240,120,60,30,30"
     expect result.stdout.contains("Share\n1-3: Seal + Heat + Weld  0d 02h 00m   100%\n\n")
 
-    serve("currents", "0.1 0.1 0.9 " + "0.1 ".repeat(30 * 24 - 3))
+    serve_june(waves: swell, currents: "0.1 0.1 0.9")
     expect run_job(with_link + rows).exit_code == 0
     expect first_row() == "2021-06-01,finished,420,240,180,180,0,0"
   })
 }
 
-fn serve_swell_with_a_null(peer: Str) {
-  serve_swell()
-  if peer == "waves" {
-    serve("waves", "1.0 1.0 null 2.0 " + "1.0 ".repeat(30 * 24 - 4))
-  } else {
-    serve("currents", "0.1 0.1 null " + "0.1 ".repeat(30 * 24 - 3))
-  }
-}
-
 test "a group that doesn't fit before missing data isn't started" {
   with_servers(() => {
-    serve_swell_with_a_null(each("currents", "waves"))
+    (waves, currents) = each((swell, "0.1 0.1 null"), (swell_with_a_null, ""))
+    serve_june(waves, currents)
     result = grind_and_weld("180")
     expect result.exit_code == 1 and first_row() == "2021-06-01,missing_data,120,0,120,120,"
     expect result.stdout.ends_with("  They waited longest for task 1-2: Grind + Weld.\n")
@@ -605,7 +577,7 @@ test "a group that doesn't fit before missing data isn't started" {
 
 test "a link may be kept across a bridged gap" {
   with_servers(() => {
-    serve_swell_with_a_null("waves")
+    serve_june(waves: swell_with_a_null)
     result = grind_and_weld("180", options: "--bridge-waves 60")
     expect result.exit_code == 0 and third_line(result) == "{crossed} 1."
     expect first_row() == "2021-06-01,finished,360,180,180,0,180"
@@ -625,7 +597,7 @@ test "a link that isn't allowed exits with 2, and no server is called" {
 // ## Working hours
 
 fn clean_in_shifts(hours: Str, minutes: Int, setup: Str = "") -> CommandResult {
-  serve_calm_june()
+  serve_june()
   run_job("{with_setup}Clean,{minutes},1.5,0.5,yes,{setup}\n", "{one_date} --hours {hours}")
 }
 
@@ -667,8 +639,7 @@ test "a shift isn't broken by midnight" {
 
 test "a wait is charged to the next task, whether it's for the shift or the sea" {
   with_servers(() => {
-    serve_calm_june()
-    serve("waves", "1.0 1.0 1.0 2.0 1.0 1.0 1.0 1.0 2.0 " + "1.0 ".repeat(30 * 24 - 9))
+    serve_june(waves: "1.0 1.0 1.0 2.0 1.0 1.0 1.0 1.0 2.0")
     rows = "Clean,60,1.5,0.5,yes\nCut,120,1.5,0.5,yes\n"
     result = run_job(header + rows, "{one_date} --hours 06:00..18:00")
     expect result.exit_code == 0 and first_row() == "2021-06-01,finished,660,180,480,360,120"
@@ -685,8 +656,7 @@ test "the line on the hours is there even if no replay waited outside them" {
 
 test "the line on the hours is left out if no replay finished" {
   with_servers(() => {
-    serve_calm_june()
-    serve("waves", "2.0 ".repeat(30 * 24))
+    serve_june(waves: "2.0 ".repeat(hours_in_june))
     result = run_job(weld_job(720), "{one_date} --hours 06:00..18:00")
     expect result.exit_code == 1 and first_row() == "2021-06-01,end_of_record,43200,0,43200,43200"
     expect not result.stdout.contains("Mean wait outside")
@@ -703,7 +673,7 @@ test "a group is refused if its link is too short for the night, and replayed if
     expect refusal("{with_link}{seal}Weld,60,1.5,0.5,no,719\n", "--hours 06:00..18:00")
       == too_long_for("06:00..18:00", "1-2: Seal + Weld")
 
-    serve_calm_june()
+    serve_june()
     result = run_job("{with_link}{seal}Weld,60,1.5,0.5,no,720\n", "{one_date} --hours 06:00..18:00")
     expect result.exit_code == 0 and result.stdout.starts_with("The season is 1 June to 1 June.\n")
     expect first_row() == "2021-06-01,finished,1860,760,1100,380,720"
