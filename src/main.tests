@@ -209,6 +209,11 @@ test "a limit in centimetres is refused" {
   })
 }
 
+fn runs_on(line: Int) -> Text {
+  "days-lost: job.csv: a cell runs over more than one line, beginning on line {line} "
+    + "(a quotation mark may be the cause)\n"
+}
+
 test "two ditto marks are refused, and don't drop a task" {
   with_servers(() => {
     rows = """
@@ -218,9 +223,7 @@ test "two ditto marks are refused, and don't drop a task" {
       Test,240,2.0,0.5,yes,
 
       """
-    expect refusal(with_notes + rows)
-      == "days-lost: job.csv: a cell runs over more than one line, beginning on line 3 "
-        + "(a quotation mark may be the cause)\n"
+    expect refusal(with_notes + rows) == runs_on(3)
   })
 }
 
@@ -442,7 +445,7 @@ test "the top warns when more than a tenth of the replays start in a gap" {
   })
 }
 
-test "the top of the report says when missing data cut off too many replays" {
+test "the top warns when more than a tenth of the replays run into a gap that isn't bridged" {
   with_servers(() => {
     ten_dates = "--years 2021..2021 --season 06-01..06-10"
     replayed = "The season is 1 June to 10 June.\nReplayed the job from 10 starting dates"
@@ -721,10 +724,18 @@ test "each ignored heading gets a warning, and nothing else changes" {
   })
 }
 
-test "a heading can't control the terminal, or add a line" {
+test "an ignored heading can't control the terminal, or add a line to its warning" {
   with_servers(() => {
-    heading = "\"\u{1b}[2J{each("\n", "\u{b}", "\u{85}")}x\""
-    result = run_job(header_with(heading) + "Weld,90,1.5,0.3,no,\n")
-    expect result.stderr.lines().size == 1 and not result.stderr.contains("\u{1b}")
+    (control, shown) = each(("\u{b}", `\x0b`), ("\u{85}", `\xc2\x85`))
+    result = run_job(header_with("\"\u{1b}[2J{control}x\"") + "Weld,90,1.5,0.3,no,\n")
+    expect result.exit_code == 0
+    expect result.stderr
+      == `days-lost: warning: job.csv: ignoring the column "\x1b[2J` + "{shown}x\"\n"
+  })
+}
+
+test "a heading with a line break is refused, and isn't shown" {
+  with_servers(() => {
+    expect refusal(header_with("\"\u{1b}[2J\nx\"") + "Weld,90,1.5,0.3,no,\n") == runs_on(1)
   })
 }
