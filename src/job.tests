@@ -48,6 +48,26 @@ test "a job needs tasks, and every column" {
     == "max_current_m_s: there's no column with this name, on line 1"
 }
 
+test "a missing column is reported on the headings' line, whatever comes after it" {
+  rows = each("", "Weld,60,1.5,0.5,no\n", "Weld,60\n", "6\" pipe,60,1.5,0.5,no\n")
+  expect problem("\r\n\ntask,mins,max_wave_m,max_current_m_s,can_pause\n{rows}")
+    == "minutes: there's no column with this name (no field matches 'mins'), on line 3"
+  expect problem(each("", "\n\n")) == "task: there's no column with this name, on line 1"
+}
+
+test "a row is skipped only if all of its cells are empty" {
+  expect problem(with_notes + ",,,,,\n") == "the job has no tasks"
+  expect problem(with_notes + each(", ,,,,\n", ",,,,,x\n")) == "task: can't be blank, on line 2"
+}
+
+test "the first bad row is reported, and the links are checked after all of the rows" {
+  bad_link = "Weld,60,1.5,0.5,no,0\n"
+  expect problem(with_link + bad_link + "Weld,0,1.5,0.5,no,\nWeld,60\n")
+    == "minutes: must be at least 1, on line 3"
+  expect problem(with_link + bad_link + "Weld,60\nWeld,0,1.5,0.5,no,\n")
+    == "a row has a different number of cells than the header, on line 3"
+}
+
 test "a set-up is a whole number up to a week, and a blank is 0" {
   rows = ["", " ", "0", " 30 ", "10080"].map(cell => "Weld,60,1.5,0.5,no,{cell}\n")
   expect parse(with_setup + rows.join("")).map(task => Int(task.setup)) == [0, 0, 0, 30, 10_080]
@@ -100,6 +120,11 @@ test "the ignored headings are those that aren't blank and name no column" {
   expect ignored_headings(header) == []
   expect ignored_headings("\u{feff}task, setup_mins ,,minutes, ,Notes,start_within_minutes\n")
     == ["setup_mins", "Notes"]
+}
+
+test "headings that differ only in their padding are each ignored" {
+  expect ignored_headings(header_with("notes, notes") + "Weld,60,1.5,0.5,no,a,b\n")
+    == ["notes", "notes"]
 }
 
 test "a set-up's heading is either used or named as ignored" {
