@@ -65,6 +65,8 @@ pub fn groups_of(tasks: [Task]) -> List<Group> {
   groups
 }
 
+// ## Reading the file
+
 pub data NoTasks {}
 
 NoTasks is Shown {
@@ -92,42 +94,62 @@ data Row is csv.Csv {
   start_within_minutes: UpToAWeek?,
 }
 
-const padding = ascii_set(" \t")
-const optional_columns: [Str] = ["setup_minutes", "start_within_minutes"]
+fn Row.as_task(self) -> Task {
+  Task {
+    name: @task,
+    minutes: @minutes,
+    limits: Limits { wave: @max_wave_m, current: @max_current_m_s },
+    can_pause: @can_pause is :yes,
+    setup: @setup_minutes else 0,
+    link: @start_within_minutes,
+  }
+}
 
-pub fn parse(text: Str) -> List<Task> {
-  claim if succeeds { not result.is_empty() and has_valid_links(result) }
+const row_options = csv.RecordOptions {
+  allow_missing: ["setup_minutes", "start_within_minutes"],
+  trim_cells: true,
+}
+
+// What `trim_cells` takes off a heading. Trimming more would hide one that wasn't recognized.
+const padding = ascii_set(" \t")
+
+// What a job file holds. Blank headings aren't among the ignored ones.
+pub data Job { tasks: List<Task>, ignored_headings: List<Text> }
+
+// Only the first mistake is reported, so the order of these steps matters. A cell that runs on
+// comes first, wherever it is, since the other mistakes may be its doing.
+pub fn parse(text: Str) -> Job {
+  claim if succeeds {
+    not result.tasks.is_empty() and has_valid_links(result.tasks)
+  }
 
   check_no_cell_runs_on(text)
-  options = csv.RecordOptions { allow_missing: optional_columns, trim_cells: true }
-  rows = csv.decode<Row>(text, ',', options)
-  if rows.is_empty() { fail NoTasks {} }
 
-  tasks = rows.map(row => Task {
-    name: row.task,
-    minutes: row.minutes,
-    limits: Limits { wave: row.max_wave_m, current: row.max_current_m_s },
-    can_pause: row.can_pause is :yes,
-    setup: row.setup_minutes else 0,
-    link: row.start_within_minutes,
-  })
+  var reader = csv.named_reader(text, ',')
+  check_columns(text, headings_line: reader.line)
 
-  for position in 0..tasks.size {
+  var tasks = List<Task>(), line_numbers = List<Size>()
+  while reader.next() {
+    // A spreadsheet saves a blank row as commas.
+    if reader.row.all(cell => cell.is_empty()) { continue }
+    tasks.push(reader.decode<Row>(row_options).as_task())
+    line_numbers.push(reader.line)
+  }
+
+  if tasks.is_empty() { fail NoTasks {} }
+
+  for position, line in line_numbers {
     if link_problem(tasks, position) is some(message) {
-      fail csv.RecordError {
-        column: "start_within_minutes",
-        line: line_of(text, position),
-        message,
-      }
+      fail csv.RecordError { column: "start_within_minutes", line, message }
     }
   }
 
-  tasks
+  Job { tasks, ignored_headings: unused_among(reader.names) }
 }
 
 // CSV lets a quoted cell have line breaks, so two ditto marks would take a task into a cell. Each
 // line is read alone, since the rest of the file may make no sense after a stray quotation mark.
-// Any other mistake is left for `csv.decode` to report.
+// Any other mistake is left for the reader to report.
 fn check_no_cell_runs_on(text: Str) {
   lines = text.lines()
   for i, line in lines {
@@ -141,12 +163,17 @@ fn check_no_cell_runs_on(text: Str) {
   }
 }
 
-// Returns the headings that `parse` has no use for, apart from blank ones. It trims them just as
-// `parse` does, since trimming more would hide one that `parse` didn't recognize.
-pub fn ignored_headings(text: Str) -> List<Text> {
-  known = csv.column_names<Row>()
-  headings: List<Text> = csv.named_reader(text, ',').names.map(name => name.trim_chars(padding))
-  headings.filter(heading => not heading.is_blank() and not known.has(heading))
+// The reader would only miss a column once it had a row, and would blame that row. `csv.decode`
+// checks the headings by themselves, so it's given the file just as far as those.
+fn check_columns(text: Str, headings_line: Size) {
+  top = text.split('\n').list().first_items(headings_line).join("\n")
+  _ = csv.decode<Row>("{top}\n", ',', row_options)
+}
+
+fn unused_among(headings: [Text]) -> List<Text> {
+  used = csv.column_names<Row>()
+  trimmed: List<Text> = headings.map(heading => heading.trim_chars(padding))
+  trimmed.filter(heading => not heading.is_blank() and not used.has(heading))
 }
 
 fn link_problem(tasks: [Task], position: Size) -> error.Sentence? {
@@ -157,14 +184,4 @@ fn link_problem(tasks: [Task], position: Size) -> error.Sentence? {
   if tasks[position].can_pause { return "must be blank for a task that can pause" }
   if tasks[position - 1].can_pause { return "must be blank after a task that can pause" }
   none
-}
-
-// Returns the line that a task is on. An empty row isn't a task.
-fn line_of(text: Str, position: Size) -> Size {
-  var reader = csv.named_reader(text, ','), lines = List<Size>()
-  while reader.next() {
-    if reader.row.any(cell => not cell.is_empty()) { lines.push(reader.line) }
-  }
-
-  lines.get(position) else panic("each task came from a row")
 }

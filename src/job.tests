@@ -1,12 +1,14 @@
 import ./helpers { header, header_with, with_link, with_notes, with_setup }
 
+fn tasks_in(text: Str) -> List<Task> { parse(text).tasks }
+
 fn problem(text: Str) -> Text {
   _ = parse(text) catch e { return "{e}" }
   "none"
 }
 
 test "tasks are read in order" {
-  expect parse(header + "\"Clean, then inspect\", 90, 2.5, 0.5, yes\r\nWeld,240,1.5,0.35,no\r\n")
+  expect tasks_in(header + "\"Clean, then inspect\", 90, 2.5, 0.5, yes\r\nWeld,240,1.5,0.35,no\r\n")
     == [
       Task {
         name: "Clean, then inspect",
@@ -35,7 +37,7 @@ test "a mistake is reported with its line and column" {
 }
 
 test "a limit may be up to 30 m or 15 m/s, and no more" {
-  expect parse(header + "Weld,60,30,15,no")[0].limits == Limits { wave: 30.0, current: 15.0 }
+  expect tasks_in(header + "Weld,60,30,15,no")[0].limits == Limits { wave: 30.0, current: 15.0 }
   expect problem(header + "Weld,60,{each("30.000001", "1e3", "inf")},15,no")
     == "max_wave_m: must be at most 30 m, on line 2"
   expect problem(header + "Weld,60,30,{each("15.000001", "30", "inf")},no")
@@ -55,6 +57,11 @@ test "a missing column is reported on the headings' line, whatever comes after i
   expect problem(each("", "\n\n")) == "task: there's no column with this name, on line 1"
 }
 
+test "a second byte-order mark is part of the first heading" {
+  expect problem("\u{feff}\u{feff}{header}")
+    == "task: there's no column with this name (no field matches '\u{feff}task'), on line 1"
+}
+
 test "a row is skipped only if all of its cells are empty" {
   expect problem(with_notes + ",,,,,\n") == "the job has no tasks"
   expect problem(with_notes + each(", ,,,,\n", ",,,,,x\n")) == "task: can't be blank, on line 2"
@@ -70,7 +77,7 @@ test "the first bad row is reported, and the links are checked after all of the 
 
 test "a set-up is a whole number up to a week, and a blank is 0" {
   rows = ["", " ", "0", " 30 ", "10080"].map(cell => "Weld,60,1.5,0.5,no,{cell}\n")
-  expect parse(with_setup + rows.join("")).map(task => Int(task.setup)) == [0, 0, 0, 30, 10_080]
+  expect tasks_in(with_setup + rows.join("")).map(task => Int(task.setup)) == [0, 0, 0, 30, 10_080]
 }
 
 test "any other set-up is reported with its line and column" {
@@ -85,7 +92,7 @@ const seal = "Seal,60,2.5,0.5,no,\n"
 
 test "a link is a whole number up to a week, and a blank isn't 0" {
   rows = ["", " ", "0", " 30 ", "10080"].map(cell => "Weld,60,1.5,0.5,no,{cell}\n")
-  expect parse(with_link + rows.join("")).map(task => task.link) == [none, none, 0, 30, 10_080]
+  expect tasks_in(with_link + rows.join("")).map(task => task.link) == [none, none, 0, 30, 10_080]
 }
 
 test "any other link is reported with its line and column" {
@@ -112,26 +119,28 @@ test "a bad link's line counts empty rows" {
 
 test "links join tasks into groups" {
   rows = ["", "", "0", "5", "", "60", ""].map(cell => "Weld,60,1.5,0.5,no,{cell}\n")
-  expect groups_of(parse(with_link + rows.join(""))).map(group => "{group.first}..{group.end}")
+  expect groups_of(tasks_in(with_link + rows.join(""))).map(group => "{group.first}..{group.end}")
     == ["0..1", "1..4", "4..6", "6..7"]
 }
 
 test "the ignored headings are those that aren't blank and name no column" {
-  expect ignored_headings(header) == []
-  expect ignored_headings("\u{feff}task, setup_mins ,,minutes, ,Notes,start_within_minutes\n")
-    == ["setup_mins", "Notes"]
+  expect parse(header + "Weld,60,1.5,0.5,no").ignored_headings == []
+
+  odd = "\u{feff}task, setup_mins ,,minutes, ,Notes,start_within_minutes"
+  text = "{odd},max_wave_m,max_current_m_s,can_pause\nWeld,30,,60,,,,1.5,0.5,no"
+  expect parse(text).ignored_headings == ["setup_mins", "Notes"]
 }
 
 test "headings that differ only in their padding are each ignored" {
-  expect ignored_headings(header_with("notes, notes") + "Weld,60,1.5,0.5,no,a,b\n")
+  expect parse(header_with("notes, notes") + "Weld,60,1.5,0.5,no,a,b\n").ignored_headings
     == ["notes", "notes"]
 }
 
 test "a set-up's heading is either used or named as ignored" {
   pad = each("", " ", "\t", "\u{c}", "\u{a0}", "\u{feff}")
   heading = each("{pad}setup_minutes", "setup_minutes{pad}", "Setup_minutes{pad}")
-  text = header_with("\"{heading}\"") + "Weld,60,1.5,0.5,no,30\n"
-  expect ignored_headings(text).size == if parse(text)[0].setup == 30 { 0 } else { 1 }
+  found = parse(header_with("\"{heading}\"") + "Weld,60,1.5,0.5,no,30\n")
+  expect found.ignored_headings.size == if found.tasks[0].setup == 30 { 0 } else { 1 }
 }
 
 // ## Quotation marks
@@ -169,7 +178,7 @@ fn job_with_notes(lines: [Line], notes_first: Bool) -> Text {
 test "each line's task is read, or the job is refused" (start: [Line; 2], more: List<Line>) {
   plain = Line { note: :plain, ending: :lf }
   lines = [each(start[0], plain), start[1]] + more
-  tasks = parse(job_with_notes(lines, notes_first: each(false, true))) catch _ {
+  tasks = tasks_in(job_with_notes(lines, notes_first: each(false, true))) catch _ {
     expect lines.any(line => not line.note.is_valid or line.ending is :cr)
     return
   }

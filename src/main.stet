@@ -15,7 +15,7 @@ import ./calendar { Season, Years }
 import ./export
 import ./feed { Quantity }
 import ./fit
-import ./job { Task }
+import ./job { Job, Task }
 import ./replay { Plan }
 import ./report
 import ./sea { Sea }
@@ -50,20 +50,11 @@ table Problem      | exit_code: u8 {
 
 data Failure { problem: Problem, message: LogLine }
 
-fn read_job(file: cli.File, hours: Hours?) -> List<Task> {
+fn read_job(file: cli.File) -> Job {
   text = io.read_text(file.path()) catch e { fail Failure { problem: :bad_input, message: "{e}" } }
-  (job_tasks, ignored) = (job.parse(text), job.ignored_headings(text)) catch e {
+  job.parse(text) catch e {
     fail Failure { problem: :bad_input, message: "{file}: {system.unquoted_line("{e}")}" }
   }
-
-  if hours is some(daily) { check_hours(file, job_tasks, daily) }
-
-  // A misspelt heading would drop a set-up or a link, and so lower the quote.
-  for heading in ignored {
-    Log.line("days-lost: warning: {file}: ignoring the column {heading}")
-  }
-
-  job_tasks
 }
 
 fn check_hours(file: cli.File, job_tasks: [Task], hours: Hours) {
@@ -74,6 +65,13 @@ fn check_hours(file: cli.File, job_tasks: [Task], hours: Hours) {
   fail Failure {
     problem: :bad_input,
     message: "{file}: even in a flat calm, --hours {hours} has no room for task {label}",
+  }
+}
+
+// A misspelt heading would drop a set-up or a link, and so lower the quote.
+fn warn_of_ignored(file: cli.File, headings: [Text]) {
+  for heading in headings {
+    Log.line("days-lost: warning: {file}: ignoring the column {heading}")
   }
 }
 
@@ -133,8 +131,8 @@ fn fetch_sea(years: Years, max_wave_gap: MaxGap) -> Sea {
 // fetched, in the hours and from each date that the options ask for.
 spec fn are_as_asked(options: Options, job_tasks: [Task], all: [Trial]) -> Bool {
   dates = calendar.starting_dates(options.years, options.season)
-  (any read_job(file, _) returned got {
-    identical(file, options.job_file) and identical(got, job_tasks)
+  (any read_job(file) returned got {
+    identical(file, options.job_file) and identical(got.tasks, job_tasks)
   })
     and any fetch_sea(years, _) returned sea {
       years == options.years
@@ -164,15 +162,15 @@ fn run(options: Options) {
   }
 
   claim before export.to_csv(all, count) {
-    any read_job(_, _) returned listed {
-      count == listed.size and are_as_asked(options, listed, all)
+    any read_job(_) returned got {
+      count == got.tasks.size and are_as_asked(options, got.tasks, all)
     }
   }
 
   // The servers are never asked, and so never blamed, for a job that no sea would let finish.
   claim before fetch_sea(_, _) {
-    any read_job(_, _) returned listed {
-      if options.hours is some(daily) { fit.all_fit(listed, daily, listed.size) }
+    any read_job(_) returned got {
+      if options.hours is some(daily) { fit.all_fit(got.tasks, daily, got.tasks.size) }
     }
   }
 
@@ -191,7 +189,13 @@ fn run(options: Options) {
     io.write_stdout returned _ and (options.csv is none or save returned _)
   }
 
-  job_tasks = read_job(options.job_file, options.hours)
+  // Only the first mistake is reported, so the order of these steps matters. The warnings come
+  // after the hours, so that a job that's refused gets only its error, and before all that isn't
+  // about the job. The servers come last, so that none is called for a run that's going to be
+  // refused.
+  Job { tasks: job_tasks, ignored_headings } = read_job(options.job_file)
+  if options.hours is some(daily) { check_hours(options.job_file, job_tasks, daily) }
+  warn_of_ignored(options.job_file, ignored_headings)
   if options.csv is some(file) { check_destination(file, options.job_file) }
 
   dates = calendar.starting_dates(options.years, options.season)
