@@ -14,27 +14,28 @@ pub fn summary(
   tasks: [Task],
   season: Season,
   all: [Trial],
-  is_bridging: Bool = false,
-  hours: Hours? = none,
+  is_bridging: Bool,
+  hours: Hours?,
 ) -> Text {
   require all.size <= calendar.max_dates  // So the sums of their minutes can't overflow.
 
-  // The durations and the ranking are drawn from all of the finished replays, and no others.
+  // The durations, the means and the ranking are drawn from all of the finished replays, and no
+  // others.
   claim before durations(given) { are_the_finished(given, all) }
-  claim before setting_up_again(given) { are_the_finished(given, all) }
-  claim before waiting_outside(_, given) { are_the_finished(given, all) }
+  claim before means(_, _, given) { are_the_finished(given, all) }
   claim before waiting(_, given) { are_the_finished(given, all) }
 
   // Nothing comes before the top, which has any warning.
-  claim any top(_, given, _) returned lines { identical(given, all) and result.starts_with(lines) }
+  claim any top(_, given, _, _) returned lines {
+    identical(given, all) and result.starts_with(lines)
+  }
 
   finished = all.filter(trial => trial.is_finished())
-  var sections: List<Text> = [top(season, all, is_bridging)]
-  if not finished.is_empty() {
-    var figures = durations(finished)
-    if tasks.any(task => task.setup > 0) { figures.add(setting_up_again(finished)) }
-    if hours is some(daily) { figures.add(waiting_outside(daily, finished)) }
-    sections.append([figures, waiting(tasks, finished), seasons(season, all)])
+  var sections: List<Text> = [top(season, all, finished, is_bridging)]
+  if durations(finished) is some(figures) {
+    sections.push(figures + means(tasks, hours, finished))
+    sections.push(waiting(tasks, finished))
+    sections.push(seasons(season, all))
   }
 
   if finished.size < all.size { sections.push(unfinished(tasks, all)) }
@@ -46,14 +47,15 @@ spec fn are_the_finished(given: [Trial], all: [Trial]) -> Bool {
   identical(given, all.filter(trial => trial.replay.ending is :finished))
 }
 
-fn top(season: Season, all: [Trial], is_bridging: Bool) -> Text {
+fn top(season: Season, all: [Trial], finished: [Trial], is_bridging: Bool) -> Text {
+  proved require are_the_finished(finished, all)
+
   // Figures that leave out more than a tenth of the starting dates never come without the warning.
   spec counted = all.count(trial => trial.replay.ending is :finished)
   claim if 0 < counted and 10 * counted < 9 * all.size {
     result.ends_with("so don't quote from these figures.\n")
   }
 
-  finished = all.filter(trial => trial.is_finished())
   dates = all.size.with_noun("starting date", "starting dates")
   var text = "The season is {season.first.in_words()} to {season.last.in_words()}.\n"
   text.add("Replayed the job from {dates}, and {finished.size} finished.\n")
@@ -70,23 +72,26 @@ fn top(season: Season, all: [Trial], is_bridging: Bool) -> Text {
   text
 }
 
-fn durations(finished: [Trial]) -> Text {
+// Returns none if no replay finished.
+fn durations(finished: [Trial]) -> Text? {
+  claim (result is none) == (finished.count(trial => trial.replay.ending is :finished) == 0)
   claim before trials.find_longest(given) { identical(given, finished) }
   claim before trials.duration_at(given, _) { identical(given, finished) }
 
-  worst = finished[trials.find_longest(finished) else panic("some replay finished")]
+  // Apart from setting up again, every finished replay worked for the tasks' minutes and one set-up
+  // each, as `Plan.replay` claims. So any of them will do, and no sum of the job's can overflow.
+  sample = (try finished.first()).replay
+  no_waiting = sample.working - sample.repeated_setup
+
+  worst = finished[try trials.find_longest(finished)]
   rows: List<List<Text>> = [
     ["Finished replays", "Duration", "Vessel days"],
-    duration_row("No waiting", worst.replay.working - worst.replay.repeated_setup),
-    duration_row("Typical (P{typical})", duration_at(finished, typical)),
-    duration_row("Bad year (P{bad_year})", duration_at(finished, bad_year)),
+    duration_row("No waiting", no_waiting),
+    duration_row("Typical (P{typical})", try trials.duration_at(finished, typical)),
+    duration_row("Bad year (P{bad_year})", try trials.duration_at(finished, bad_year)),
     duration_row("Worst (from {worst.date})", worst.replay.duration()),
   ]
   format_table(rows, [:left, :right, :right])
-}
-
-fn duration_at(finished: [Trial], percent: Percent) -> Int {
-  trials.duration_at(finished, percent) else panic("some replay finished")
 }
 
 fn duration_row(label: Str, minutes: Int) -> List<Text> {
@@ -100,18 +105,22 @@ fn vessel_days(minutes: Int) -> Int {
   minutes.ceil_div(minutes_per_day)
 }
 
-fn setting_up_again(finished: [Trial]) -> Text {
+// The lines under the durations, for a job that has set-ups or hours.
+fn means(tasks: [Task], hours: Hours?, finished: [Trial]) -> Text {
   require 1 <= finished.size <= calendar.max_dates
 
-  total = finished.sum(trial => trial.replay.repeated_setup)
-  "Mean time lost to setting up again: {days_and_time(rounded(total, finished.size))}.\n"
-}
+  var text = ""
+  if tasks.any(task => task.setup > 0) {
+    total = finished.sum(trial => trial.replay.repeated_setup)
+    text.add("Mean time lost to setting up again: {mean_time(total, finished.size)}.\n")
+  }
 
-fn waiting_outside(hours: Hours, finished: [Trial]) -> Text {
-  require 1 <= finished.size <= calendar.max_dates
+  if hours is some(daily) {
+    total = finished.sum(trial => trial.replay.outside_hours)
+    text.add("Mean wait outside {daily} UTC: {mean_time(total, finished.size)}.\n")
+  }
 
-  total = finished.sum(trial => trial.replay.outside_hours)
-  "Mean wait outside {hours} UTC: {days_and_time(rounded(total, finished.size))}.\n"
+  text
 }
 
 fn waiting(tasks: [Task], finished: [Trial]) -> Text {
@@ -127,7 +136,7 @@ fn waiting(tasks: [Task], finished: [Trial]) -> Text {
   for wait in trials.waits_by_group(finished, tasks) {
     rows.push([
       group_label(tasks, wait.group),
-      days_and_time(rounded(wait.minutes, finished.size)),
+      mean_time(wait.minutes, finished.size),
       "{rounded(100 * wait.minutes, total)}%",
     ])
   }
@@ -183,6 +192,12 @@ pub fn group_label(tasks: [Task], group: Group) -> Text {
   members = tasks[group.first..group.end]
   numbers = if members.size == 1 { "{group.end}" } else { "{group.first + 1}-{group.end}" }
   "{numbers}: {members.map(task => printf.replace_control_chars(task.name)).join(" + ")}"
+}
+
+fn mean_time(total_minutes: Int, count: Int) -> Text {
+  require count > 0 and 0 <= total_minutes <= Int.max_value() - count
+
+  days_and_time(rounded(total_minutes, count))
 }
 
 // Divides to the nearest whole number. A half is rounded up.

@@ -4,17 +4,22 @@ import ./replay { Plan }
 import ./sea { Sea }
 import ./series { Level }
 
+// Reports on these replays as if no option but `--years` had been given.
+fn plain_summary(tasks: [Task], all: [Trial]) -> Text {
+  summary(tasks, calendar.all_year, all, is_bridging: false, hours: none)
+}
+
 // Reports on a weld that starts on each day from 1970-01-01. There's a wave height for each.
 fn weld_report(waves: [Level?], name: Str = "Weld", minutes: job.Length = 60) -> Text {
   tasks = [task_of(name, minutes, 1.0, 1.0, can_pause: false)]
   sea = Sea { waves: series_of(1440, waves), currents: series_of(waves.size * 1440, [0.5]) }
   dates = List.filled_by(waves.size, day => Date.from_day_number(day))
-  summary(tasks, calendar.all_year, trials.run(Plan.new(tasks, sea), dates))
+  plain_summary(tasks, trials.run(Plan.new(tasks, sea), dates))
 }
 
 test "the whole report" {
   (tasks, all) = six_days()
-  expect summary(tasks, calendar.all_year, all) == """
+  expect plain_summary(tasks, all) == """
     The season is 1 January to 31 December.
     Replayed the job from 6 starting dates, and 4 finished.
     2 of the 6 replays didn't finish, so don't quote from these figures.
@@ -52,13 +57,14 @@ test "every report begins with the days that were asked for" (first: DayOfYear, 
   (tasks, all) = six_days()
   (from, until) = (written(first), written(last))
   season = Season.read("{from.0}..{until.0}") else panic("bad season")
-  text = summary(tasks, season, all[each(0, 5)..], is_bridging: each(false, true))
+  text = summary(tasks, season, all[each(0, 5)..], is_bridging: each(false, true), hours: none)
   expect text.lines()[0] == "The season is {from.1} to {until.1}."
 }
 
 test "a leap day is given as it was asked for, even in years that have none" {
   (tasks, all) = six_days()
-  expect summary(tasks, Season.read("11-01..02-29") else panic("bad season"), all)
+  winter = Season.read("11-01..02-29") else panic("bad season")
+  expect summary(tasks, winter, all, is_bridging: false, hours: none)
     .starts_with("The season is 1 November to 29 February.\n")
 }
 
@@ -194,9 +200,8 @@ test "the time lost to setting up again is a rounded mean of the finished replay
   tasks = [Task { ..task_of("Cut", 30, 1.0, 0.5, can_pause: true), setup: 5 }]
   sea = Sea { waves: series_of(3 * 1440, [0.5]), currents: series_of(1, currents) }
   all = trials.run(Plan.new(tasks, sea), [0, 1, 2].map(day => Date.from_day_number(day)))
-  expect summary(tasks, calendar.all_year, all)
-    .contains("Mean time lost to setting up again: 0d 00h 03m.")
-  expect not summary(tasks, calendar.all_year, all[2..]).contains("setting up")
+  expect plain_summary(tasks, all).contains("Mean time lost to setting up again: 0d 00h 03m.")
+  expect not plain_summary(tasks, all[2..]).contains("setting up")
 }
 
 test "the wait outside the hours is a rounded mean of the finished replays" {
@@ -207,7 +212,7 @@ test "the wait outside the hours is a rounded mean of the finished replays" {
   waves = series_of(720, [2.0, 2.0, 0.5, 0.5, 2.0, 2.0])
   sea = Sea { waves, currents: series_of(3 * 1440, [0.5]) }
   all = trials.run(Plan.new(tasks, sea, hours), [0, 1, 2].map(day => Date.from_day_number(day)))
-  expect summary(tasks, calendar.all_year, all, hours: hours)
+  expect summary(tasks, calendar.all_year, all, is_bridging: false, hours: hours)
     .contains("Mean wait outside 00:01..12:00 UTC: 0d 06h 02m.")
 }
 
