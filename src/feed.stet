@@ -4,14 +4,8 @@ import time { Date, Year }
 import web { Site }
 import ./calendar { Years }
 import ./minutes { Span }
+import ./sea { Quantity }
 import ./series { Level, Reading, Series }
-
-// Checking the unit also catches two addresses that were swapped. `max_level` is half as much again
-// as any sea has been measured at, which is about 19 m and 10 m/s.
-pub table Quantity | unit: Str | max_level: Level {
-  waves            | "m"       | 30.0
-  currents         | "m/s"     | 15.0
-}
 
 pub data FetchFailed { quantity: Quantity, year: Year, reason: LogLine }
 

@@ -1,4 +1,5 @@
 import ./helpers { header, header_with, with_link, with_notes, with_setup }
+import ./sea { Quantity }
 
 fn tasks_in(text: Str) -> List<Task> { parse(text).tasks }
 
@@ -42,6 +43,12 @@ test "a limit may be up to 30 m or 15 m/s, and no more" {
     == "max_wave_m: must be at most 30 m, on line 2"
   expect problem(header + "Weld,60,30,{each("15.000001", "30", "inf")},no")
     == "max_current_m_s: must be at most 15 m/s, on line 2"
+}
+
+test "the message for a limit that's too high gives the highest reading" {
+  (quantity, limits) = each((Quantity.waves, "999,0.5"), (Quantity.currents, "1.5,999"))
+  expect problem(header + "Weld,60,{limits},no")
+    .ends_with(": must be at most {quantity.max_level} {quantity.unit}, on line 2")
 }
 
 test "a job needs tasks, and every column" {

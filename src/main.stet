@@ -13,12 +13,12 @@ import tasks
 import web { Site }
 import ./calendar { Season, Years }
 import ./export
-import ./feed { Quantity }
+import ./feed
 import ./fit
 import ./job { Job, Task }
 import ./replay { Plan }
 import ./report
-import ./sea { Sea }
+import ./sea { Quantity, Sea }
 import ./series { MaxGap, Series }
 import ./shift { Hours }
 import ./trials { Trial }

@@ -5,9 +5,17 @@ import ./series { Level, MaxGap, Series }
 // Only the waves' gaps are bridged, since a whole tide can run between two slack readings.
 pub data Sea { waves: Series, currents: Series, max_wave_gap: MaxGap = 0 }
 
-// No server may send a higher reading than these, so a higher limit must be in the wrong unit.
-pub type WaveLimit = Level where it <= 30.0, "must be at most 30 m"
-pub type CurrentLimit = Level where it <= 15.0, "must be at most 15 m/s"
+// Checking the unit also catches two addresses that were swapped. `max_level` is half as much again
+// as any sea has been measured at, which is about 19 m and 10 m/s.
+pub table Quantity | unit: Str | max_level: Level {
+  waves            | "m"       | 30.0
+  currents         | "m/s"     | 15.0
+}
+
+// No server may send a reading above `max_level`, so a higher limit must be in the wrong unit. A
+// message can't name a constant, so a test in job.tests keeps these two in step with the table.
+pub type WaveLimit = Level where it <= Quantity.waves.max_level, "must be at most 30 m"
+pub type CurrentLimit = Level where it <= Quantity.currents.max_level, "must be at most 15 m/s"
 
 // The worst conditions that work can go on in.
 pub data Limits { wave: WaveLimit, current: CurrentLimit }
