@@ -1,6 +1,6 @@
 // The years that are fetched, and the dates in them that the job is replayed from.
 import time { Date, Day, Month, Year }
-import ./minutes { Minute }
+import ./minutes { Minute, minutes_per_day }
 
 pub data Years { first: Year, last: Year } where first <= last
 
@@ -100,4 +100,4 @@ pub fn starting_dates(years: Years, season: Season) -> List<Date> {
 }
 
 // Returns the minute at which a date begins, in UTC.
-pub fn midnight(date: Date) -> Minute { date.day_number() * 24 * 60 }
+pub fn midnight(date: Date) -> Minute { date.day_number() * minutes_per_day }

@@ -3,7 +3,7 @@ import json { Json }
 import time { Date, Year }
 import web { Site }
 import ./calendar { Years }
-import ./minutes { Span }
+import ./minutes { Span, minutes_per_day }
 import ./sea { Quantity }
 import ./series { Level, Reading, Series }
 
@@ -13,7 +13,7 @@ FetchFailed is Shown {
   fn text(self) -> LogLine { "can't get the {@quantity} for {@year}: {@reason}" }
 }
 
-const minutes_in_leap_year = 366 * 24 * 60
+const minutes_in_leap_year = 366 * minutes_per_day
 
 // The client's default would refuse a year of readings that are a minute apart.
 const max_page_bytes = minutes_in_leap_year * 256

@@ -2,8 +2,8 @@
 part proofs/fit
 
 import ./job { Group, Task }
-import ./minutes { MinuteSet, Span }
-import ./shift { Hours, minutes_per_day }
+import ./minutes { MinuteSet, Span, minutes_per_day }
+import ./shift { Hours }
 
 // Says whether, in an endless flat calm, a spell of work on the task at `position` could begin at
 // `start`, and the rest of its group could follow with every link kept.

@@ -4,6 +4,8 @@
 // A minute in UTC, counted from the start of 1970. The range holds every year that has a date.
 pub type Minute = Int where -10_000_000_000 <= it <= 10_000_000_000
 
+pub const minutes_per_day = 24 * 60
+
 const micros_per_minute = 60_000_000
 
 // Returns the minute that begins at this moment, if one does.

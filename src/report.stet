@@ -3,12 +3,12 @@ import printf
 import unicode { format_table }
 import ./calendar { Season }
 import ./job { Group, Task }
+import ./minutes { minutes_per_day }
 import ./shift { Hours }
 import ./trials { Percent, Trial }
 
 const typical: Percent = 50
 const bad_year: Percent = 90
-const minutes_per_day = 24 * 60
 
 pub fn summary(
   tasks: [Task],

@@ -1,7 +1,5 @@
 // The hours that the dive team works, which are the same every day.
-import ./minutes { Minute, MinuteSet, Span }
-
-pub const minutes_per_day = 24 * 60
+import ./minutes { Minute, MinuteSet, Span, minutes_per_day }
 
 pub type TimeOfDay = Int where 0 <= it < minutes_per_day  // in minutes after 00:00 UTC
 
