@@ -86,8 +86,8 @@ fn starts_of(tasks: [Task], hours: Hours, position: Size, later: MinuteSet) -> M
 
   claim are_starts(result, tasks, hours, position)
 
-  task = tasks[position]
-  least_progress = if task.can_pause { 1 } else { task.minutes }
+  proof spell_is_under_a_day(tasks, hours, position)
+  length = tasks[position].shortest_spell() else return MinuteSet.new()
   link = tasks.get(position + 1)?.link
   var starts = MinuteSet.new()
   for start in 0..two_days {
@@ -95,9 +95,9 @@ fn starts_of(tasks: [Task], hours: Hours, position: Size, later: MinuteSet) -> M
       starts.has(minute) == (0 <= minute < start and can_start(tasks, hours, position, minute))
     }
 
-    if least_progress > hours.time_left(start) - task.setup { continue }
+    if length > hours.time_left(start) { continue }
     if link is some(longest) {
-      end = start + task.setup + least_progress
+      end = start + length
       time = end % minutes_per_day
       proof next_is_near(later, tasks, hours, position + 1, end, longest)
       if not (later.first_present(time) is some(next) and next - time <= longest) { continue }
@@ -115,8 +115,7 @@ proof fn days_are_alike(tasks: [Task], hours: Hours, position: Int, start: Int, 
   claim can_start(tasks, hours, position, other)
   decreases max(tasks.size - position, 0)
 
-  task = tasks[position]
-  length = task.setup + if task.can_pause { 1 } else { task.minutes }
+  length = shortest_spell_of(tasks[position])
   prove every minute in other..other + length { hours.has(minute) } by {
     prove hours.has(minute - other + start)
   }

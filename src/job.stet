@@ -19,6 +19,13 @@ pub data Task {
 // The time that the task takes if it's done in one spell.
 pub spec fn Task.window(self) -> Int { @setup + @minutes }
 
+// Returns the fewest minutes in a row that let the task advance, with its set-up. That's none if
+// it's too long for an Int, and so for any record or shift.
+pub fn Task.shortest_spell(self) -> Int? {
+  least_progress = if @can_pause { 1 } else { @minutes }
+  least_progress.checked_add(@setup)
+}
+
 // Says whether each link joins two tasks that can't pause.
 pub spec fn has_valid_links(tasks: [Task]) -> Bool {
   every i, task in tasks {

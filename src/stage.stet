@@ -24,14 +24,8 @@ pub fn Stage.new(task: Task, workable: MinuteSet) -> Stage {
   claim identical(result.task, task) and identical(result.workable, workable)
   claim every start: Int { result.starts.has(start) == result.has_room(start) }
 
-  starts = shortest_spell(task).map(length => workable.run_starts(length)) else MinuteSet.new()
+  starts = task.shortest_spell().map(length => workable.run_starts(length)) else MinuteSet.new()
   Stage { task, workable: proof_only(workable), starts }
-}
-
-// Returns none if that's too long for an Int, and so for any record.
-fn shortest_spell(task: Task) -> Int? {
-  least_progress = if task.can_pause { 1 } else { task.minutes }
-  least_progress.checked_add(task.setup)
 }
 
 // Keeps only the starts that let `next` start within `link` minutes of this task's end, with no
@@ -49,7 +43,7 @@ pub fn Stage.link_to(edit self, next: Stage, link: UpToAWeek, recorded: MinuteSe
         and next.starts.is_in_reach(start, @task.window(), link, recorded))
   }
 
-  length = shortest_spell(@task) else return
+  length = @task.shortest_spell() else return
   @starts = @starts.intersection(next.starts.approaches(length, link, recorded))
 }
 

@@ -5,6 +5,23 @@ import ../replay { Plan, Replay }
 import ../sea { Sea }
 import ../stage { Stage, Turn }
 
+// This is `Task.shortest_spell` for the proofs, in which no sum is too long.
+spec fn shortest_spell_of(task: Task) -> Int {
+  task.setup + if task.can_pause { 1 } else { task.minutes }
+}
+
+// No shift lasts for a whole day, so a task can't start if its shortest spell does.
+proof fn spell_is_under_a_day(tasks: [Task], hours: Hours, position: Size) {
+  require position < tasks.size
+  claim every start: Int {
+    if can_start(tasks, hours, position, start) {
+      shortest_spell_of(tasks[position]) < minutes_per_day
+    }
+  } by {
+    prove not hours.has(start + (hours.end - start).floor_mod(minutes_per_day))
+  }
+}
+
 // If a replay finished, in any sea, then its job fits in its hours.
 pub proof fn no_sea_helps_a_misfit(
   plan: Plan,
@@ -18,8 +35,7 @@ pub proof fn no_sea_helps_a_misfit(
   claim all_fit(tasks, hours, tasks.size)
 
   prove every i in 0..tasks.size { can_ever_start(tasks, hours, i) } by {
-    task = tasks[i]
-    start = replay.turns[i].end - task.setup - if task.can_pause { 1 } else { task.minutes }
+    start = replay.turns[i].end - shortest_spell_of(tasks[i])
     planned_start_fits(plan, tasks, sea, hours, i, start)
     days_are_alike(tasks, hours, i, start, start.floor_mod(minutes_per_day))
   }
@@ -161,7 +177,7 @@ proof fn calm_start_is_planned(
   require plan.is_for(tasks, sea, hours) and can_start(tasks, hours, position, start)
 
   spec task = tasks[position]
-  spec end = start + task.setup + if task.can_pause { 1 } else { task.minutes }
+  spec end = start + shortest_spell_of(task)
 
   require is_calm(sea, tasks, start, end + long_enough(tasks, position + 1))
 
