@@ -108,52 +108,3 @@ fn starts_of(tasks: [Task], hours: Hours, position: Size, later: MinuteSet) -> M
 
   starts
 }
-
-proof fn days_are_alike(tasks: [Task], hours: Hours, position: Int, start: Int, other: Int) {
-  require can_start(tasks, hours, position, start)
-  require (other - start).floor_mod(minutes_per_day) == 0
-  claim can_start(tasks, hours, position, other)
-  decreases max(tasks.size - position, 0)
-
-  length = shortest_spell_of(tasks[position])
-  prove every minute in other..other + length { hours.has(minute) } by {
-    prove hours.has(minute - other + start)
-  }
-
-  if position + 1 < tasks.size and tasks[position + 1].link is some(link) {
-    prove every next in start + length..=start + length + link {
-      if can_start(tasks, hours, position + 1, next) {
-        can_start(tasks, hours, position + 1, next - start + other)
-      }
-    } by {
-      days_are_alike(tasks, hours, position + 1, next, next - start + other)
-    }
-  }
-}
-
-proof fn next_is_near(
-  starts: MinuteSet,
-  tasks: [Task],
-  hours: Hours,
-  position: Int,
-  ready: Int,
-  link: Int,
-) {
-  require are_starts(starts, tasks, hours, position) and ready >= 0
-
-  spec time = ready % minutes_per_day
-  claim (any next in ready..=ready + link { can_start(tasks, hours, position, next) })
-    == any near in time..=time + link { starts.has(near) }
-
-  prove every next in ready..=ready + link {
-    if can_start(tasks, hours, position, next) {
-      starts.has(time + (next - ready) % minutes_per_day)
-    }
-  } by {
-    days_are_alike(tasks, hours, position, next, time + (next - ready) % minutes_per_day)
-  }
-
-  prove every near in time..=time + link {
-    if starts.has(near) { can_start(tasks, hours, position, near - time + ready) }
-  }
-}

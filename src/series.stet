@@ -1,5 +1,7 @@
 // One server's record: wave heights or current speeds, at whatever interval they were measured.
-import ./minutes { Minute, MinuteSet, Span }
+part proofs/series
+
+import ./minutes { MinuteSet, Span }
 
 // A wave height in metres, or a current speed in metres a second.
 pub type Level = F64 where it >= 0.0, "must be 0 or more"
@@ -86,34 +88,6 @@ pub spec fn Series.is_taken_within(self, limit: Level, max_gap: Int, minute: Int
         }
       }
     }
-}
-
-// No minute between two measured readings, adjoining or bridged, is taken as calmer than either.
-pub proof fn never_calmer(
-  record: Series,
-  limit: Level,
-  max_gap: MaxGap,
-  first: Minute,
-  second: Minute,
-) {
-  require record.has_reading_at(first) and record.is_known(first)
-  require record.has_reading_at(second) and record.is_known(second)
-  require every minute in first + 1..second {
-    not (record.has_reading_at(minute) and record.is_known(minute))
-  }
-
-  require every minute in first..second { record.is_covered(max_gap, minute) }
-  claim every minute in first..second {
-    if record.is_taken_within(limit, max_gap, minute) {
-      record.is_within(limit, first) and record.is_within(limit, second)
-    }
-  }
-
-  // Nothing is measured from the end of the first reading until the second, so they're joined.
-  earlier = record.readings.first_where(reading => reading.span.start == first) else return
-  if first < second {
-    prove every minute in earlier.span.end..second { not record.is_known(minute) }
-  }
 }
 
 // Adds the next reading. If it comes early, the one before it is cut short.
@@ -211,61 +185,4 @@ fn Series.joined_to(self, position: Size, max_gap: MaxGap) -> Reading? {
 
   next = try @readings[position + 1..].first_where(later => later.level is not none)
   if next.span.start - @readings[position].span.end <= max_gap { next } else { none }
-}
-
-// ## For the proof of `minutes_within`
-
-// Returns the position of the first measured reading from this one on, or the size if there's none.
-spec fn Series.first_measured(self, from: Int) -> Int {
-  claim if 0 <= from <= @readings.size {
-    from <= result <= @readings.size
-      and (result == @readings.size or @readings[result].level is not none)
-      and every i in from..result { @readings[i].level is none }
-  }
-
-  decreases max(@readings.size - from, 0)
-
-  if 0 <= from < @readings.size and @readings[from].level is none {
-    @first_measured(from + 1)
-  } else {
-    from
-  }
-}
-
-// Says whether the minute is before the reading at `position`, or there's no such reading.
-spec fn Series.precedes(self, minute: Int, position: Int) -> Bool {
-  not 0 <= position < @readings.size or minute < @readings[position].span.start
-}
-
-spec fn Series.is_joined_at(self, position: Int, max_gap: Int) -> Bool {
-  next = @first_measured(position + 1)
-  0 <= position < next < @readings.size
-    and @readings[next].span.start - @readings[position].span.end <= max_gap
-}
-
-proof fn taken_until_next(record: Series, limit: Level, max_gap: MaxGap, position: Size) {
-  require position < record.readings.size
-
-  spec reading = record.readings[position]
-  spec next = record.first_measured(position + 1)
-  claim every minute: Int {
-    if reading.level is not none
-        and reading.span.start <= minute
-        and record.precedes(minute, next) {
-      record.is_taken_within(limit, max_gap, minute)
-        == (reading.is_within(limit)
-          and if record.is_joined_at(position, max_gap) {
-            record.readings[next].is_within(limit)
-          } else {
-            reading.span.has(minute)
-          })
-    }
-  }
-
-  // These two minutes show that the gap between them is short enough.
-  if reading.level is not none and record.is_joined_at(position, max_gap) {
-    last = reading.span.end - 1
-    first = record.readings[next].span.start
-    prove record.is_known(last) and record.is_known(first)
-  }
 }

@@ -1,26 +1,9 @@
-// What fitting in the hours means for the replays, in any sea.
+// What fitting in the hours means for the replays, in any sea, and the lemmas that the check needs.
 part of fit
 
 import ../replay { Plan, Replay }
 import ../sea { Sea }
 import ../stage { Stage, Turn }
-
-// This is `Task.shortest_spell` for the proofs, in which no sum is too long.
-spec fn shortest_spell_of(task: Task) -> Int {
-  task.setup + if task.can_pause { 1 } else { task.minutes }
-}
-
-// No shift lasts for a whole day, so a task can't start if its shortest spell does.
-proof fn spell_is_under_a_day(tasks: [Task], hours: Hours, position: Size) {
-  require position < tasks.size
-  claim every start: Int {
-    if can_start(tasks, hours, position, start) {
-      shortest_spell_of(tasks[position]) < minutes_per_day
-    }
-  } by {
-    prove not hours.has(start + (hours.end - start).floor_mod(minutes_per_day))
-  }
-}
 
 // If a replay finished, in any sea, then its job fits in its hours.
 pub proof fn no_sea_helps_a_misfit(
@@ -217,5 +200,73 @@ proof fn advances_daily(stage: Stage, ready: Int, start: Int, days: Int, end: In
       if end - 1 == last + stage.task.setup { days - 1 } else { days },
       end - 1,
     )
+  }
+}
+
+// ## For the proof of `starts_of`, and those above
+
+// This is `Task.shortest_spell` for the proofs, in which no sum is too long.
+spec fn shortest_spell_of(task: Task) -> Int {
+  task.setup + if task.can_pause { 1 } else { task.minutes }
+}
+
+// No shift lasts for a whole day, so a task can't start if its shortest spell does.
+proof fn spell_is_under_a_day(tasks: [Task], hours: Hours, position: Size) {
+  require position < tasks.size
+  claim every start: Int {
+    if can_start(tasks, hours, position, start) {
+      shortest_spell_of(tasks[position]) < minutes_per_day
+    }
+  } by {
+    prove not hours.has(start + (hours.end - start).floor_mod(minutes_per_day))
+  }
+}
+
+proof fn days_are_alike(tasks: [Task], hours: Hours, position: Int, start: Int, other: Int) {
+  require can_start(tasks, hours, position, start)
+  require (other - start).floor_mod(minutes_per_day) == 0
+  claim can_start(tasks, hours, position, other)
+  decreases max(tasks.size - position, 0)
+
+  length = shortest_spell_of(tasks[position])
+  prove every minute in other..other + length { hours.has(minute) } by {
+    prove hours.has(minute - other + start)
+  }
+
+  if position + 1 < tasks.size and tasks[position + 1].link is some(link) {
+    prove every next in start + length..=start + length + link {
+      if can_start(tasks, hours, position + 1, next) {
+        can_start(tasks, hours, position + 1, next - start + other)
+      }
+    } by {
+      days_are_alike(tasks, hours, position + 1, next, next - start + other)
+    }
+  }
+}
+
+proof fn next_is_near(
+  starts: MinuteSet,
+  tasks: [Task],
+  hours: Hours,
+  position: Int,
+  ready: Int,
+  link: Int,
+) {
+  require are_starts(starts, tasks, hours, position) and ready >= 0
+
+  spec time = ready % minutes_per_day
+  claim (any next in ready..=ready + link { can_start(tasks, hours, position, next) })
+    == any near in time..=time + link { starts.has(near) }
+
+  prove every next in ready..=ready + link {
+    if can_start(tasks, hours, position, next) {
+      starts.has(time + (next - ready) % minutes_per_day)
+    }
+  } by {
+    days_are_alike(tasks, hours, position, next, time + (next - ready) % minutes_per_day)
+  }
+
+  prove every near in time..=time + link {
+    if starts.has(near) { can_start(tasks, hours, position, near - time + ready) }
   }
 }
