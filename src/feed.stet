@@ -188,7 +188,7 @@ spec fn has_times_of(record: Series, pages: [Page]) -> Bool {
 
 spec fn is_possible(record: Series, quantity: Quantity) -> Bool {
   every minute: Int {
-    record.is_known(minute) == record.is_within(quantity.max_level, minute)
+    record.is_measured(minute) == record.is_measured_within(quantity.max_level, minute)
   }
 }
 

@@ -21,15 +21,15 @@ test "years are joined, though their intervals differ" {
     page_of(30, [("1970-01-01T01:30:00+01:00", "3"), ("1970-01-01T02:00:00Z", "0.5")]),
     page_of(30, []),
   ])
-  expect record.known_minutes().spans == spans([(-60, 60), (120, 150)])
-  expect record.minutes_within(1.0).spans == spans([(120, 150)])
+  expect record.measured_minutes().spans == spans([(-60, 60), (120, 150)])
+  expect record.minutes_taken_within(1.0).spans == spans([(120, 150)])
 }
 
 test "a call is tried four times" {
   page = web.reply(200, page_of(60, []))
   years = Years { first: 2020, last: 2020 }
   with Http = web.FakeHttp { replies: [web.reply(500), web.reply(503), web.reply(429), page] } {
-    expect fetch(:waves, buoy, years).known_minutes().spans.is_empty()
+    expect fetch(:waves, buoy, years).measured_minutes().spans.is_empty()
   }
 
   with Http = web.FakeHttp { replies: List.filled(4, web.reply(503)) + [page] } {

@@ -17,11 +17,13 @@ pub type Plan {
   hours: Hours?,  // none if work goes on round the clock
 }
   claim every minute: Int { @recorded.has(minute) == @sea.is_recorded(minute) }
-  claim every minute: Int { @measured_waves.has(minute) == @sea.waves.is_known(minute) }
+  claim every minute: Int {
+    @measured_waves.has(minute) == @sea.waves.is_measured(minute)
+  }
   claim every each in @stages {
     every minute: Int {
       each.workable.has(minute)
-        == (@sea.is_within(each.task.limits, minute) and is_on_shift(@hours, minute))
+        == (@sea.is_taken_within(each.task.limits, minute) and is_on_shift(@hours, minute))
     }
   }
   claim every i in 0..@stages.size { has_right_starts(@stages, i, @recorded) }
@@ -107,7 +109,7 @@ pub fn Plan.new(tasks: [Task], take sea: Sea, hours: Hours? = none) -> Plan {
     if tasks[i].link is some(link) { stages[i - 1].link_to(stages[i], link, recorded) }
   }
 
-  Plan { stages, recorded, measured_waves: sea.waves.known_minutes(), sea, hours }
+  Plan { stages, recorded, measured_waves: sea.waves.measured_minutes(), sea, hours }
 }
 
 // Says whether each turn keeps its task's rules, and begins when the task before it is done.
@@ -171,7 +173,7 @@ pub fn Plan.replay(self, start: Minute) -> Replay {
     if not task.can_pause and turn.working > 0 {
       began = turn.end - task.minutes - task.setup
       began >= turn.ready and every minute in began..turn.end {
-        @sea.is_within(task.limits, minute) and is_on_shift(@hours, minute)
+        @sea.is_taken_within(task.limits, minute) and is_on_shift(@hours, minute)
       }
     }
   }

@@ -21,14 +21,14 @@ pub type CurrentLimit = Level where it <= Quantity.currents.max_level, "must be 
 pub data Limits { wave: WaveLimit, current: CurrentLimit }
 
 pub spec fn Sea.is_recorded(self, minute: Int) -> Bool {
-  @waves.is_covered(@max_wave_gap, minute) and @currents.is_known(minute)
+  @waves.is_covered(@max_wave_gap, minute) and @currents.is_measured(minute)
 }
 
 pub spec fn Sea.is_bridged(self, minute: Int) -> Bool {
-  @waves.is_covered(@max_wave_gap, minute) and not @waves.is_known(minute)
+  @waves.is_covered(@max_wave_gap, minute) and not @waves.is_measured(minute)
 }
 
-pub spec fn Sea.is_within(self, limits: Limits, minute: Int) -> Bool {
+pub spec fn Sea.is_taken_within(self, limits: Limits, minute: Int) -> Bool {
   @waves.is_taken_within(limits.wave, @max_wave_gap, minute)
     and @currents.is_taken_within(limits.current, 0, minute)
 }
@@ -38,20 +38,20 @@ pub fn Sea.recorded_minutes(self) -> MinuteSet {
 
   // No part of a longer gap in the waves is bridged, and nor is any gap in the currents.
   claim every start: Int {
-    if every minute in start..=start + @max_wave_gap { not @waves.is_known(minute) } {
+    if every minute in start..=start + @max_wave_gap { not @waves.is_measured(minute) } {
       every minute in start..=start + @max_wave_gap { not result.has(minute) }
     }
   }
 
   claim every minute: Int {
-    if result.has(minute) { @currents.is_known(minute) }
+    if result.has(minute) { @currents.is_measured(minute) }
   }
 
-  @waves.covered_minutes(@max_wave_gap).intersection(@currents.known_minutes())
+  @waves.covered_minutes(@max_wave_gap).intersection(@currents.measured_minutes())
 }
 
 pub fn Sea.workable_minutes(self, limits: Limits) -> MinuteSet {
-  claim every minute: Int { result.has(minute) == @is_within(limits, minute) }
+  claim every minute: Int { result.has(minute) == @is_taken_within(limits, minute) }
 
   // Missing data is never taken for calm water.
   claim every minute: Int {
@@ -61,11 +61,11 @@ pub fn Sea.workable_minutes(self, limits: Limits) -> MinuteSet {
   // Nobody works in a sea that was measured to be over the limits.
   claim every minute: Int {
     if result.has(minute) {
-      @currents.is_within(limits.current, minute)
-        and (@waves.is_within(limits.wave, minute) or @is_bridged(minute))
+      @currents.is_measured_within(limits.current, minute)
+        and (@waves.is_measured_within(limits.wave, minute) or @is_bridged(minute))
     }
   }
 
-  @waves.minutes_within(limits.wave, @max_wave_gap)
-    .intersection(@currents.minutes_within(limits.current))
+  @waves.minutes_taken_within(limits.wave, @max_wave_gap)
+    .intersection(@currents.minutes_taken_within(limits.current))
 }

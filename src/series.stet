@@ -12,7 +12,9 @@ pub type MaxGap = Int where 0 <= it <= 360, "must be from 0 to 360 minutes"
 // A level and the minutes that it covers. The level is none if the instrument gave nothing.
 pub data Reading { span: Span, level: Level? }
 
-spec fn Reading.is_within(self, limit: Level) -> Bool { @level is some(level) and level <= limit }
+spec fn Reading.is_measured_within(self, limit: Level) -> Bool {
+  @level is some(level) and level <= limit
+}
 
 pub type Series { readings: List<Reading> = [] }
   // The readings are in order, and no minute has two.
@@ -23,7 +25,10 @@ pub type Series { readings: List<Reading> = [] }
 pub data OutOfOrder {}
 
 pub fn Series.new() -> Series {
-  claim every minute: Int { not result.is_known(minute) and result.is_ready_for(minute) }
+  claim every minute: Int {
+    not result.is_measured(minute) and result.is_ready_for(minute)
+  }
+
   claim every minute: Int { not result.has_reading_at(minute) }
 
   Series {}
@@ -40,12 +45,12 @@ pub spec fn Series.has_reading_at(self, minute: Int) -> Bool {
 }
 
 // Says whether this minute has a measured level.
-pub spec fn Series.is_known(self, minute: Int) -> Bool {
+pub spec fn Series.is_measured(self, minute: Int) -> Bool {
   any reading in @readings { reading.span.has(minute) and reading.level is not none }
 }
 
 // Says whether this minute has a measured level, and it's at or below the limit.
-pub spec fn Series.is_within(self, limit: Level, minute: Int) -> Bool {
+pub spec fn Series.is_measured_within(self, limit: Level, minute: Int) -> Bool {
   any reading in @readings {
     reading.span.has(minute) and reading.level is some(level) and level <= limit
   }
@@ -53,17 +58,20 @@ pub spec fn Series.is_within(self, limit: Level, minute: Int) -> Bool {
 
 // Says whether this is the minute's level, where none stands for missing data.
 pub spec fn Series.has_level(self, minute: Int, level: Level?) -> Bool {
-  @is_known(minute) == (level is not none) and every limit: Level {
-    @is_within(limit, minute) == (level is some(value) and value <= limit)
+  @is_measured(minute) == (level is not none) and every limit: Level {
+    @is_measured_within(limit, minute) == (level is some(value) and value <= limit)
   }
 }
 
 // Says whether this minute was measured, or is in a gap of at most `max_gap` minutes that has a
 // measured one on each side.
 pub spec fn Series.is_covered(self, max_gap: Int, minute: Int) -> Bool {
-  @is_known(minute) or any last: Int {
+  @is_measured(minute) or any last: Int {
     any next: Int {
-      last < minute < next and @is_known(last) and @is_known(next) and next - last - 1 <= max_gap
+      last < minute < next
+        and @is_measured(last)
+        and @is_measured(next)
+        and next - last - 1 <= max_gap
     }
   }
 }
@@ -73,18 +81,22 @@ spec fn Series.are_joined(self, max_gap: Int, earlier: Reading, later: Reading) 
   earlier.level is not none
     and later.level is not none
     and 0 <= later.span.start - earlier.span.end <= max_gap
-    and every minute in earlier.span.end..later.span.start { not @is_known(minute) }
+    and every minute in earlier.span.end..later.span.start { not @is_measured(minute) }
 }
 
 // Says whether the replays take this minute to be within the limit. Its own level has to be, if it
 // has one. From one reading until the next that it's joined to, both of theirs have to be.
 pub spec fn Series.is_taken_within(self, limit: Level, max_gap: Int, minute: Int) -> Bool {
-  (if @is_known(minute) { @is_within(limit, minute) } else { @is_covered(max_gap, minute) })
+  (if @is_measured(minute) {
+    @is_measured_within(limit, minute)
+  } else {
+    @is_covered(max_gap, minute)
+  })
     and every earlier in @readings {
       every later in @readings {
         if @are_joined(max_gap, earlier, later)
             and earlier.span.start <= minute < later.span.start {
-          earlier.is_within(limit) and later.is_within(limit)
+          earlier.is_measured_within(limit) and later.is_measured_within(limit)
         }
       }
     }
@@ -105,9 +117,9 @@ pub fn Series.add(edit self, reading: Reading) {
 
   claim if succeeds {
     every minute: Int {
-      @is_known(minute)
+      @is_measured(minute)
         == if minute < reading.span.start {
-          (old self).is_known(minute)
+          (old self).is_measured(minute)
         } else {
           reading.span.has(minute) and reading.level is not none
         }
@@ -117,9 +129,9 @@ pub fn Series.add(edit self, reading: Reading) {
   claim if succeeds {
     every limit: Level {
       every minute: Int {
-        @is_within(limit, minute)
+        @is_measured_within(limit, minute)
           == if minute < reading.span.start {
-            (old self).is_within(limit, minute)
+            (old self).is_measured_within(limit, minute)
           } else {
             reading.span.has(minute) and reading.level is some(level) and level <= limit
           }
@@ -135,8 +147,8 @@ pub fn Series.add(edit self, reading: Reading) {
   @readings.push(reading)
 }
 
-pub fn Series.known_minutes(self) -> MinuteSet {
-  claim every minute: Int { result.has(minute) == @is_known(minute) }
+pub fn Series.measured_minutes(self) -> MinuteSet {
+  claim every minute: Int { result.has(minute) == @is_measured(minute) }
 
   @covered_minutes(0)
 }
@@ -144,10 +156,10 @@ pub fn Series.known_minutes(self) -> MinuteSet {
 pub fn Series.covered_minutes(self, max_gap: MaxGap) -> MinuteSet {
   claim every minute: Int { result.has(minute) == @is_covered(max_gap, minute) }
 
-  @minutes_within(F64.infinity(), max_gap)
+  @minutes_taken_within(F64.infinity(), max_gap)
 }
 
-pub fn Series.minutes_within(self, limit: Level, max_gap: MaxGap = 0) -> MinuteSet {
+pub fn Series.minutes_taken_within(self, limit: Level, max_gap: MaxGap = 0) -> MinuteSet {
   claim every minute: Int {
     result.has(minute) == @is_taken_within(limit, max_gap, minute)
   }

@@ -61,7 +61,7 @@ spec fn long_enough(tasks: [Task], position: Int) -> Int {
 
 spec fn is_calm(sea: Sea, tasks: [Task], start: Int, end: Int) -> Bool {
   every task in tasks {
-    every minute in start..end { sea.is_within(task.limits, minute) }
+    every minute in start..end { sea.is_taken_within(task.limits, minute) }
   }
 }
 
@@ -82,7 +82,7 @@ pub proof fn a_calm_lets_it_finish(
     keeps_time(plan, tasks, sea, hours, replay, replay.turns.size - 1)
   }
 
-  if not tasks.is_empty() { prove sea.is_within(tasks[0].limits, replay.end) }
+  if not tasks.is_empty() { prove sea.is_taken_within(tasks[0].limits, replay.end) }
 }
 
 // Each turn leaves enough of the calm for the tasks after it.
@@ -175,7 +175,7 @@ proof fn calm_start_is_planned(
     } by {
       calm_start_is_planned(plan, tasks, sea, hours, position + 1, next)
       prove every minute in start..next { sea.is_recorded(minute) } by {
-        prove sea.is_within(task.limits, minute)
+        prove sea.is_taken_within(task.limits, minute)
       }
     }
   }

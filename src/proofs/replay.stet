@@ -18,7 +18,7 @@ pub spec fn Plan.fits(self, group: Group, ready: Int, timetable: [Int]) -> Bool 
       and (i == group.first or (task.link is some(link) and start - free <= link))
       and (every minute in free..start { @sea.is_recorded(minute) })
       and every minute in start..start + task.window() {
-        @sea.is_within(task.limits, minute) and is_on_shift(@hours, minute)
+        @sea.is_taken_within(task.limits, minute) and is_on_shift(@hours, minute)
       }
   }
 }

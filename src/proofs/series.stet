@@ -12,27 +12,27 @@ pub proof fn never_calmer(
   first: Minute,
   second: Minute,
 ) {
-  require record.has_reading_at(first) and record.is_known(first)
-  require record.has_reading_at(second) and record.is_known(second)
+  require record.has_reading_at(first) and record.is_measured(first)
+  require record.has_reading_at(second) and record.is_measured(second)
   require every minute in first + 1..second {
-    not (record.has_reading_at(minute) and record.is_known(minute))
+    not (record.has_reading_at(minute) and record.is_measured(minute))
   }
 
   require every minute in first..second { record.is_covered(max_gap, minute) }
   claim every minute in first..second {
     if record.is_taken_within(limit, max_gap, minute) {
-      record.is_within(limit, first) and record.is_within(limit, second)
+      record.is_measured_within(limit, first) and record.is_measured_within(limit, second)
     }
   }
 
   // Nothing is measured from the end of the first reading until the second, so they're joined.
   earlier = record.readings.first_where(reading => reading.span.start == first) else return
   if first < second {
-    prove every minute in earlier.span.end..second { not record.is_known(minute) }
+    prove every minute in earlier.span.end..second { not record.is_measured(minute) }
   }
 }
 
-// ## For the proof of `minutes_within`
+// ## For the proof of `minutes_taken_within`
 
 // Returns the position of the first measured reading from this one on, or the size if there's none.
 spec fn Series.first_measured(self, from: Int) -> Int {
@@ -72,9 +72,9 @@ proof fn taken_until_next(record: Series, limit: Level, max_gap: MaxGap, positio
         and reading.span.start <= minute
         and record.precedes(minute, next) {
       record.is_taken_within(limit, max_gap, minute)
-        == (reading.is_within(limit)
+        == (reading.is_measured_within(limit)
           and if record.is_joined_at(position, max_gap) {
-            record.readings[next].is_within(limit)
+            record.readings[next].is_measured_within(limit)
           } else {
             reading.span.has(minute)
           })
@@ -85,6 +85,6 @@ proof fn taken_until_next(record: Series, limit: Level, max_gap: MaxGap, positio
   if reading.level is not none and record.is_joined_at(position, max_gap) {
     last = reading.span.end - 1
     first = record.readings[next].span.start
-    prove record.is_known(last) and record.is_known(first)
+    prove record.is_measured(last) and record.is_measured(first)
   }
 }
