@@ -46,7 +46,7 @@ pub fn first_misfit(tasks: [Task], hours: Hours) -> Group? {
   for i, group in groups {
     invariant all_fit(tasks, hours, if i == 0 { 0 } else { groups[i - 1].end })
 
-    if not fits(tasks, hours, group) { return group }
+    if not group_fits(tasks, hours, group) { return group }
   }
 
   none
@@ -54,7 +54,7 @@ pub fn first_misfit(tasks: [Task], hours: Hours) -> Group? {
 
 // Starting each task as early as it can won't do, since one may have to end late in the shift for
 // its link to last the night. So this goes backward, and keeps every start that would work.
-fn fits(tasks: [Task], hours: Hours, group: Group) -> Bool {
+fn group_fits(tasks: [Task], hours: Hours, group: Group) -> Bool {
   proved require group.is_whole(tasks)
   claim result == can_ever_start(tasks, hours, group.first)
 

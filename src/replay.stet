@@ -23,16 +23,16 @@ pub type Plan {
   claim every each in @stages {
     every minute: Int {
       each.workable.has(minute)
-        == (@sea.is_taken_within(each.task.limits, minute) and is_on_shift(@hours, minute))
+        == (@sea.is_taken_within(each.task.limits, minute) and is_in_hours(@hours, minute))
     }
   }
   claim every i in 0..@stages.size { has_right_starts(@stages, i, @recorded) }
 
-spec fn is_on_shift(hours: Hours?, minute: Int) -> Bool {
+spec fn is_in_hours(hours: Hours?, minute: Int) -> Bool {
   if hours is some(daily) { daily.has(minute) } else { true }
 }
 
-spec fn count_off_shift(hours: Hours?, start: Int, end: Int) -> Int {
+spec fn count_outside_hours(hours: Hours?, start: Int, end: Int) -> Int {
   if hours is some(daily) { daily.count_outside(start, end) } else { 0 }
 }
 
@@ -62,7 +62,7 @@ pub type Replay {
   pub readonly working: Size,
   pub readonly waiting: Size,
   pub readonly repeated_setup: Size,  // the part of `working` in set-ups after each task's first
-  pub readonly outside_hours: Size,   // the part of `waiting` in which the team was off shift
+  pub readonly outside_hours: Size,   // the part of `waiting` that was outside the hours
   pub readonly turns: List<Turn>,
   pub readonly ending: Ending,
   pub readonly crossed_bridged_gap: Bool,
@@ -144,7 +144,7 @@ pub spec fn Plan.is_followed_by(self, replay: Replay) -> Bool {
     and (replay.ending is :finished) == @is_done_by(replay.turns)
     and @keeps_links(replay.turns)
     and @ends_rightly(replay)
-    and replay.outside_hours == count_off_shift(@hours, replay.start, replay.end)
+    and replay.outside_hours == count_outside_hours(@hours, replay.start, replay.end)
     and replay.crossed_bridged_gap
       == any minute in replay.start..replay.end { @sea.is_bridged(minute) }
 }
@@ -173,7 +173,7 @@ pub fn Plan.replay(self, start: Minute) -> Replay {
     if not task.can_pause and turn.working > 0 {
       began = turn.end - task.minutes - task.setup
       began >= turn.ready and every minute in began..turn.end {
-        @sea.is_taken_within(task.limits, minute) and is_on_shift(@hours, minute)
+        @sea.is_taken_within(task.limits, minute) and is_in_hours(@hours, minute)
       }
     }
   }
@@ -182,14 +182,14 @@ pub fn Plan.replay(self, start: Minute) -> Replay {
   claim every i, turn in result.turns {
     every minute in turn.ready..turn.end {
       if @stages[i].is_set_up(turn.ready, minute) {
-        every busy in minute - @stages[i].task.setup..=minute { is_on_shift(@hours, busy) }
+        every busy in minute - @stages[i].task.setup..=minute { is_in_hours(@hours, busy) }
       }
     }
   }
 
-  // No task is charged less waiting than the time that the team rested during its turn.
+  // No task is charged less waiting than the time that its turn spent outside the hours.
   claim every turn in result.turns {
-    count_off_shift(@hours, turn.ready, turn.end) <= turn.waiting
+    count_outside_hours(@hours, turn.ready, turn.end) <= turn.waiting
   }
 
   deadline = @recorded.first_absent(start)
@@ -214,11 +214,11 @@ pub fn Plan.replay(self, start: Minute) -> Replay {
     }
 
     invariant waiting == turns.sum(turn => turn.waiting) and working + waiting == now - start
-    invariant count_off_shift(@hours, start, now) <= waiting
+    invariant count_outside_hours(@hours, start, now) <= waiting
 
     turn = next.work(now, deadline)
     proof link_is_kept(self, done, turn, deadline)
-    proof rest_is_waiting(self, done, start, turn)
+    proof outside_hours_are_waiting(self, done, start, turn)
     turns.push(turn)
     now = turn.end
     working += turn.working

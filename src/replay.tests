@@ -147,7 +147,7 @@ fn Record.level_at(self, minute: Int, max_gap: Int = 0) -> Level? {
 data Records { waves: Record, currents: Record, max_gap: SmallGap, hours: Hours? = none }
 
 // Going forward round the clock, a minute of the shift comes to its end before its next start.
-fn Records.is_resting(self, minute: Int) -> Bool {
+fn Records.is_outside_hours(self, minute: Int) -> Bool {
   hours = @hours else return false
   (hours.start - minute - 1).floor_mod(1440) < (hours.end - minute - 1).floor_mod(1440)
 }
@@ -158,7 +158,7 @@ fn Records.suits(self, work: Work, start: Int, length: Int) -> Bool {
       and @currents.level_at(minute) is some(current)
       and wave <= F64(work.wave)
       and current <= F64(work.current)
-      and not @is_resting(minute)
+      and not @is_outside_hours(minute)
   })
 }
 
@@ -166,7 +166,7 @@ data Outcome {
   ending: Ending = :finished,
   working: Int = 0,
   again: Int = 0,
-  resting: Int = 0,
+  outside_hours: Int = 0,
   waits: List<Int> = [],
 }
 
@@ -178,7 +178,7 @@ fn link_at(works: [Work], position: Int) -> SmallGap? {
 
 // Says whether a task that can't pause, and the rest of its group, can be done from this start. It
 // tries every timetable that keeps the links, apart from the dead ends that it has already found.
-fn Records.fits(
+fn Records.can_start(
   self,
   works: [Work],
   position: Int,
@@ -191,7 +191,7 @@ fn Records.fits(
   link = link_at(works, position + 1) else return true
   for next in start + length..=start + length + link {
     if not @has(next) { break }
-    if @fits(works, position + 1, next, edit dead_ends) { return true }
+    if @can_start(works, position + 1, next, edit dead_ends) { return true }
   }
 
   dead_ends.add((position, start))
@@ -215,7 +215,7 @@ fn model(records: Records, works: [Work], start: Int) -> Outcome {
       } else if work.can_pause {
         records.suits(work, now, work.setup + 1)
       } else {
-        records.fits(works, position, now, edit dead_ends)
+        records.can_start(works, position, now, edit dead_ends)
       }
 
       if can_work {
@@ -224,7 +224,7 @@ fn model(records: Records, works: [Work], start: Int) -> Outcome {
         spell += 1
       } else {
         outcome.waits[position] += 1
-        if records.is_resting(now) { outcome.resting += 1 }
+        if records.is_outside_hours(now) { outcome.outside_hours += 1 }
         spell = 0
       }
 
@@ -260,7 +260,7 @@ fn check_against_model(records: Records, works: [Work]) {
     expect totals(replay) == (expected.ending, expected.working, expected.waits.sum())
     expect replay.turns.map(turn => Int(turn.waiting)) == expected.waits
     expect replay.repeated_setup == expected.again
-    expect replay.outside_hours == expected.resting
+    expect replay.outside_hours == expected.outside_hours
     for i, turn in replay.turns {
       if link_at(works, i) is some(link) { expect turn.progress > 0 and turn.waiting <= link }
     }
@@ -281,7 +281,7 @@ test "groups match the model" (waves: Record, works: [(Work, Brief); 3], gap: Sm
   check_against_model(Records { waves, currents: slack, max_gap: each(gap, 12) }, group)
 }
 
-// The records last for a couple of hours at most, so these are short rests and short shifts.
+// The records last for a couple of hours at most, so these are short shifts, or short breaks.
 type EarlyTime = Int where 0 <= it <= 60
 
 test "replays in shifts match the model" (

@@ -241,8 +241,8 @@ def check(years, wave_interval, current_interval, season="01-01..12-31", buoy=se
 
     measured = flags(measured_waves, wave_interval, math.inf)
     recorded = within(math.inf, math.inf)
-    on_shift = (shift_flags(hours) if hours else b"\1" * 1440) * (len(recorded) // 1440)
-    workable = [both(within(task.wave, task.current), on_shift) for task in tasks]
+    in_hours = (shift_flags(hours) if hours else b"\1" * 1440) * (len(recorded) // 1440)
+    workable = [both(within(task.wave, task.current), in_hours) for task in tasks]
 
     replays = []
     for day in range(len(recorded) // 1440):
@@ -251,7 +251,7 @@ def check(years, wave_interval, current_interval, season="01-01..12-31", buoy=se
             outcome, working, waits = model(tasks, day * 1440, recorded, workable)
             duration = working + sum(waits)
             crossed = 0 in measured[day * 1440 : day * 1440 + duration]
-            outside = on_shift.count(0, day * 1440, day * 1440 + duration)
+            outside = in_hours.count(0, day * 1440, day * 1440 + duration)
             replays.append(Replay(date, outcome, duration, working, waits, crossed, outside))
 
     assert {replay.outcome for replay in replays} == {"finished", "missing_data", "end_of_record"}

@@ -72,7 +72,7 @@ test "the top warns when more than a tenth of the replays start in a gap" {
   })
 }
 
-test "the top warns when more than a tenth of the replays run into a gap that isn't bridged" {
+test "the top warns when more than a tenth of the replays run into a gap" {
   with_servers(() => {
     ten_dates = "--years 2021..2021 --season 06-01..06-10"
     replayed = "The season is 1 June to 10 June.\nReplayed the job from 10 starting dates"

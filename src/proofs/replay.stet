@@ -8,7 +8,7 @@ import ../job { Group }
 // Says whether a group of tasks that can't pause could be done after `ready`, with each task
 // starting at the minute that `timetable` has at its position. This looks only at the job, the sea
 // and the hours.
-pub spec fn Plan.fits(self, group: Group, ready: Int, timetable: [Int]) -> Bool {
+pub spec fn Plan.allows_timetable(self, group: Group, ready: Int, timetable: [Int]) -> Bool {
   group.end <= @stages.size and group.end <= timetable.size and every i in group.first..group.end {
     task = @stages[i].task
     start = timetable[i]
@@ -18,17 +18,17 @@ pub spec fn Plan.fits(self, group: Group, ready: Int, timetable: [Int]) -> Bool 
       and (i == group.first or (task.link is some(link) and start - free <= link))
       and (every minute in free..start { @sea.is_recorded(minute) })
       and every minute in start..start + task.window() {
-        @sea.is_taken_within(task.limits, minute) and is_on_shift(@hours, minute)
+        @sea.is_taken_within(task.limits, minute) and is_in_hours(@hours, minute)
       }
   }
 }
 
-// If any timetable fits a group that a replay reached, the replay did the whole group, and started
-// no task later than that timetable does. A task with no links is a group too.
+// If any timetable is allowed for a group that a replay reached, the replay did the whole group,
+// and started no task later than that timetable does. A task with no links is a group too.
 pub proof fn no_timetable_is_earlier(plan: Plan, replay: Replay, group: Group, timetable: [Int]) {
   require plan.is_followed_by(replay)
   require group.first < replay.turns.size
-  require plan.fits(group, replay.turns[group.first].ready, timetable)
+  require plan.allows_timetable(group, replay.turns[group.first].ready, timetable)
   require group.end == plan.stages.size or plan.stages[group.end].task.link is none
   claim group.end <= replay.turns.size and every i in group.first..group.end {
     task = plan.stages[i].task
@@ -51,7 +51,7 @@ pub proof fn no_timetable_is_earlier(plan: Plan, replay: Replay, group: Group, t
 
 // The plan rules out no start that's part of a timetable.
 proof fn starts_are_kept(plan: Plan, group: Group, ready: Int, timetable: [Int], position: Int) {
-  require plan.fits(group, ready, timetable) and group.first <= position < group.end
+  require plan.allows_timetable(group, ready, timetable) and group.first <= position < group.end
   require group.end == plan.stages.size or plan.stages[group.end].task.link is none
   claim plan.stages[position].starts.has(timetable[position])
   decreases group.end - position
@@ -68,7 +68,7 @@ proof fn starts_are_kept(plan: Plan, group: Group, ready: Int, timetable: [Int],
 proof fn keeps_up(plan: Plan, replay: Replay, group: Group, timetable: [Int], position: Int) {
   require plan.is_followed_by(replay)
   require group.first < replay.turns.size and group.first <= position < group.end
-  require plan.fits(group, replay.turns[group.first].ready, timetable)
+  require plan.allows_timetable(group, replay.turns[group.first].ready, timetable)
   require every i in group.first..group.end { plan.stages[i].starts.has(timetable[i]) }
 
   spec end = timetable[position] + plan.stages[position].task.window()
@@ -113,14 +113,14 @@ proof fn link_is_kept(plan: Plan, position: Int, turn: Turn, deadline: Int) {
 }
 
 // A turn waits through all of its minutes that are outside the hours.
-proof fn rest_is_waiting(plan: Plan, position: Int, start: Int, turn: Turn) {
+proof fn outside_hours_are_waiting(plan: Plan, position: Int, start: Int, turn: Turn) {
   require 0 <= position < plan.stages.size and plan.stages[position].allows(turn)
   require start <= turn.ready
 
-  spec rest = count_off_shift(plan.hours, turn.ready, turn.end)
-  claim rest <= turn.waiting
-  claim count_off_shift(plan.hours, start, turn.end)
-    == count_off_shift(plan.hours, start, turn.ready) + rest
+  spec outside = count_outside_hours(plan.hours, turn.ready, turn.end)
+  claim outside <= turn.waiting
+  claim count_outside_hours(plan.hours, start, turn.end)
+    == count_outside_hours(plan.hours, start, turn.ready) + outside
 
   if plan.hours is some(daily) { stage.work_is_workable(plan.stages[position], turn) }
 }
