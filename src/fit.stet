@@ -91,6 +91,7 @@ fn starts_of(tasks: [Task], hours: Hours, position: Size, later: MinuteSet) -> M
   link = tasks.get(position + 1)?.link
   var starts = MinuteSet.new()
   for start in 0..two_days {
+    // What's found so far is every start before this one.
     invariant every minute: Int {
       starts.has(minute) == (0 <= minute < start and can_start(tasks, hours, position, minute))
     }

@@ -64,8 +64,10 @@ fn Hours.minutes_between(self, from: Minute, until: Minute) -> MinuteSet {
   // The first shift is the latest to have begun by `from`.
   var shifts = MinuteSet.new(), begins = from - (from - @start).floor_mod(minutes_per_day)
   while begins < until {
-    // A shift starts at `begins`, and what's found so far is all that comes before it.
+    // A shift starts at `begins`.
     invariant (begins - @start).floor_mod(minutes_per_day) == 0
+
+    // What's found so far is all that comes before it.
     invariant every minute: Int {
       shifts.has(minute) == (from <= minute < min(begins, until) and @has(minute))
     }
